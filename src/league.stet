@@ -1,0 +1,35 @@
+// A league at one moment: its teams, its rules and the state of each match.
+
+// A team's position in `League.teams`.
+pub type TeamId = Size
+
+pub data Score { home: Size = 0, away: Size = 0 }
+
+pub type Outcome = home_win | draw | away_win
+
+pub fn Score.outcome(self) -> Outcome {
+  if @home > @away { :home_win } else if @home == @away { :draw } else { :away_win }
+}
+
+// A match with the score that counts in a table, whether it's real or simulated.
+pub data Result { home: TeamId, away: TeamId, score: Score }
+
+pub data Points { win: u8 = 3, draw: u8 = 1, loss: u8 = 0 }
+  where loss <= draw <= win, "a win can't be worth less than a draw, or a draw less than a loss"
+
+// The points for a side that scored and conceded these goals.
+pub fn Points.earned(self, scored: Int, conceded: Int) -> Int {
+  if scored > conceded { @win } else if scored == conceded { @draw } else { @loss }
+}
+
+pub type Tiebreaker = goal_difference | goals_for | away_goals | wins | away_wins
+
+pub data Team { name: Text, points_adjustment: i32 = 0 }
+
+pub data League {
+  teams: List<Team>,
+  points: Points = Points {},
+  tiebreakers: List<Tiebreaker> = [],
+}
+
+pub fn League.team_ids(self) -> List<TeamId> { List.filled_by(@teams.size, id => id) }
