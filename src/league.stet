@@ -22,7 +22,20 @@ pub fn Points.earned(self, scored: Int, conceded: Int) -> Int {
   if scored > conceded { @win } else if scored == conceded { @draw } else { @loss }
 }
 
-pub type Tiebreaker = goal_difference | goals_for | away_goals | wins | away_wins
+pub type Measure = points | goal_difference | goals_for | away_goals | wins | away_wins
+
+// A head-to-head tiebreaker counts only the matches between the teams that are level.
+pub table Tiebreaker           | measure: Measure | is_head_to_head: Bool {
+  goal_difference              | :goal_difference | false
+  goals_for                    | :goals_for       | false
+  away_goals                   | :away_goals      | false
+  wins                         | :wins            | false
+  away_wins                    | :away_wins       | false
+  head_to_head_points          | :points          | true
+  head_to_head_goal_difference | :goal_difference | true
+  head_to_head_goals_for       | :goals_for       | true
+  head_to_head_away_goals      | :away_goals      | true
+}
 
 pub data Team { name: Text, points_adjustment: i32 = 0 }
 
@@ -30,6 +43,8 @@ pub data League {
   teams: List<Team>,
   points: Points = Points {},
   tiebreakers: List<Tiebreaker> = [],
+  // Whether teams that a mini table leaves level get a smaller mini table of their own.
+  reapply_head_to_head: Bool = false,
 }
 
 pub fn League.team_ids(self) -> List<TeamId> { List.filled_by(@teams.size, id => id) }

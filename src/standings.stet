@@ -1,5 +1,5 @@
 // Adds results up into a table, and puts its teams in order.
-import ./league { League, Points, Result, TeamId }
+import ./league { League, Measure, Points, Result, TeamId }
 import ./tiebreaks
 
 pub data Row {
@@ -13,6 +13,18 @@ pub data Row {
 }
 
 pub fn Row.goal_difference(self) -> Int { @goals_for - @goals_against }
+
+// More is better.
+pub fn Row.value(self, measure: Measure) -> Int {
+  match measure {
+    :points => @points
+    :goal_difference => @goal_difference()
+    :goals_for => @goals_for
+    :away_goals => @away_goals
+    :wins => @wins
+    :away_wins => @away_wins
+  }
+}
 
 fn Row.add(edit self, points: Points, scored: Int, conceded: Int, is_away: Bool) {
   @played += 1
@@ -60,6 +72,20 @@ pub fn add_up(league: League, results: [Result]) -> List<Row> {
   rows
 }
 
+// Returns a row for each of these teams, in their order, from only the matches between them. A
+// points adjustment belongs to no match, so it doesn't count here.
+pub fn mini_table(points: Points, results: [Result], teams: [TeamId]) -> List<Row> {
+  var rows = List.filled(teams.size, Row {})
+  for game in results {
+    home = teams.find(game.home) else continue
+    away = teams.find(game.away) else continue
+    rows[home].add(points, game.score.home, game.score.away, is_away: false)
+    rows[away].add(points, game.score.away, game.score.home, is_away: true)
+  }
+
+  rows
+}
+
 pub spec fn fills_each_place_once(order: [TeamId], team_count: Int) -> Bool {
   order.size == team_count and is_permutation(order, range_list(0, team_count))
 }
@@ -79,7 +105,7 @@ pub fn finishing_order(league: League, results: [Result], lots: [TeamId]) -> Lis
   claim is_in_points_order(league, results, result)
 
   rows = add_up(league, results)
-  ranks = tiebreaks.ranks(league, rows, lots)
+  ranks = tiebreaks.ranks(league, results, rows, lots)
   var order = league.team_ids()
   order.sort_with((a, b) => {
     rows[a].points > rows[b].points or (rows[a].points == rows[b].points and ranks[a] < ranks[b])
