@@ -14,6 +14,22 @@ pub fn Score.outcome(self) -> Outcome {
 // A match with the score that counts in a table, whether it's real or simulated.
 pub data Result { home: TeamId, away: TeamId, score: Score }
 
+// A side with fewer than seven players can't go on.
+pub type Dismissed = Int where 0 <= it <= 4
+
+// Where a match in progress stands. `added_minutes` is none until it has been announced.
+pub data Progress {
+  minute: u8 = 0,
+  added_minutes: u8? = none,
+  home_dismissed: Dismissed = 0,
+  away_dismissed: Dismissed = 0,
+}
+
+pub type State = finished | live(Progress) | later_today | scheduled
+
+// `score` is the goals so far, which is 0-0 before kick-off.
+pub data Match { home: TeamId, away: TeamId, score: Score = Score {}, state: State }
+
 pub data Points { win: u8 = 3, draw: u8 = 1, loss: u8 = 0 }
   where loss <= draw <= win, "a win can't be worth less than a draw, or a draw less than a loss"
 
@@ -39,8 +55,16 @@ pub table Tiebreaker           | measure: Measure | is_head_to_head: Bool {
 
 pub data Team { name: Text, points_adjustment: i32 = 0 }
 
+// A run of places, counted from 1.
+pub data Places { first: Int, last: Int }
+
+// Places that mean something, such as the title or relegation.
+pub data Zone { name: Text, places: Places }
+
 pub data League {
   teams: List<Team>,
+  matches: List<Match> = [],
+  zones: List<Zone> = [],
   points: Points = Points {},
   tiebreakers: List<Tiebreaker> = [],
   // Whether teams that a mini table leaves level get a smaller mini table of their own.

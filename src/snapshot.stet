@@ -1,0 +1,165 @@
+// Reads the provider's JSON into a League, and refuses what doesn't make sense.
+import json { Json }
+import unicode
+import ./league {
+  Dismissed, League, Match, Places, Points, Progress, Score, State, Team, TeamId, Tiebreaker, Zone,
+}
+
+// `path` is where the mistake is in the JSON, such as `results[3].home`.
+pub data Invalid { path: Text, reason: Text }
+
+data Snapshot {
+  teams: List<Team>,
+  tiebreakers: List<Tiebreaker>,
+  reapply_head_to_head: Bool = false,
+  points: Points = Points {},
+  zones: List<ZoneEntry>,
+  matches_per_team: Size? = none,
+  results: List<ResultEntry> = [],
+  live: List<LiveEntry> = [],
+  fixtures: List<FixtureEntry> = [],
+}
+
+Snapshot is Json
+
+data ZoneEntry { name: Text, places: (Int, Int) }
+data ResultEntry { home: Text, away: Text, score: (u16, u16) }
+data FixtureEntry { home: Text, away: Text, today: Bool = false }
+
+data LiveEntry {
+  home: Text,
+  away: Text,
+  score: (u16, u16),
+  minute: u8,
+  added_minutes: u8? = none,
+  dismissed: (Dismissed, Dismissed) = (0, 0),
+}
+
+pub fn parse(source: [u8]) -> League {
+  snapshot = json.decode_strict<Snapshot>(source, accepts_non_finite: false) catch e {
+    fail Invalid { path: e.path, reason: "{e.reason}" }
+  }
+
+  if snapshot.teams.size < 2 {
+    fail Invalid { path: "teams", reason: "needs at least two teams" }
+  }
+
+  check_tiebreakers(snapshot.tiebreakers)
+  matches = read_matches(snapshot, Roster.of(snapshot.teams))
+  if snapshot.matches_per_team is some(expected) {
+    check_schedule(snapshot.teams, matches, expected)
+  }
+
+  League {
+    teams: snapshot.teams,
+    matches,
+    zones: read_zones(snapshot.zones, snapshot.teams.size),
+    points: snapshot.points,
+    tiebreakers: snapshot.tiebreakers,
+    reapply_head_to_head: snapshot.reapply_head_to_head,
+  }
+}
+
+type Roster { ids: Map<Text, TeamId> }
+
+fn Roster.of(teams: [Team]) -> Roster {
+  var ids = Map<Text, TeamId>()
+  for id, team in teams {
+    path = "teams[{id}].name"
+    key = unicode.name_key(team.name)
+    if key.is_empty() { fail Invalid { path, reason: "can't be blank" } }
+    if ids.has(key) { fail Invalid { path, reason: "{team.name} is listed twice" } }
+    ids[key] = id
+  }
+
+  Roster { ids }
+}
+
+fn Roster.id(self, path: Str, name: Str) -> TeamId {
+  @ids.get(unicode.name_key(name))
+    else fail Invalid { path, reason: "{name} isn't one of the teams" }
+}
+
+fn Roster.pair(self, path: Str, home: Str, away: Str, score: (u16, u16), state: State) -> Match {
+  game = Match {
+    home: @id("{path}.home", home),
+    away: @id("{path}.away", away),
+    score: Score { home: score.0, away: score.1 },
+    state,
+  }
+
+  if game.home == game.away { fail Invalid { path, reason: "{home} can't play itself" } }
+  game
+}
+
+fn read_matches(snapshot: Snapshot, roster: Roster) -> List<Match> {
+  var matches = List<Match>()
+  for at, entry in snapshot.results {
+    matches.push(roster.pair("results[{at}]", entry.home, entry.away, entry.score, :finished))
+  }
+
+  var playing = Set<TeamId>()
+  for at, entry in snapshot.live {
+    path = "live[{at}]"
+    progress = Progress {
+      minute: entry.minute,
+      added_minutes: entry.added_minutes,
+      home_dismissed: entry.dismissed.0,
+      away_dismissed: entry.dismissed.1,
+    }
+
+    game = roster.pair(path, entry.home, entry.away, entry.score, :live(progress))
+    for team in [game.home, game.away] {
+      if not playing.add(team) {
+        fail Invalid { path, reason: "{snapshot.teams[team].name} is already playing" }
+      }
+    }
+
+    matches.push(game)
+  }
+
+  for at, entry in snapshot.fixtures {
+    state: State = if entry.today { :later_today } else { :scheduled }
+    matches.push(roster.pair("fixtures[{at}]", entry.home, entry.away, (0, 0), state))
+  }
+
+  matches
+}
+
+// A match that's missing, or listed both as live and as a fixture, would make the bounds wrong.
+fn check_schedule(teams: [Team], matches: [Match], expected: Size) {
+  for id, team in teams {
+    count = matches.count(game => game.home == id or game.away == id)
+    if count != expected {
+      fail Invalid {
+        path: "matches_per_team",
+        reason: "is {expected}, but {team.name} has {count.with_noun("match", "matches")}",
+      }
+    }
+  }
+}
+
+fn check_tiebreakers(tiebreakers: [Tiebreaker]) {
+  for at, tiebreaker in tiebreakers {
+    if tiebreakers[..at].has(tiebreaker) {
+      fail Invalid { path: "tiebreakers[{at}]", reason: "{tiebreaker.name} is listed twice" }
+    }
+  }
+}
+
+fn read_zones(entries: [ZoneEntry], team_count: Size) -> List<Zone> {
+  var zones = List<Zone>()
+  for at, entry in entries {
+    (first, last) = entry.places
+    if not (1 <= first <= last <= team_count) {
+      fail Invalid {
+        path: "zones[{at}].places",
+        reason: "must be a first and a last place, in that order, from 1 to {team_count}",
+      }
+    }
+
+    zones.push(Zone { name: entry.name, places: Places { first, last } })
+  }
+
+  zones
+}

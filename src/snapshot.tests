@@ -1,0 +1,67 @@
+const sample = """
+  \{
+    "teams": [\{"name": "Ash"}, \{"name": "Birch", "points_adjustment": -2}, \{"name": "Cedar"}],
+    "tiebreakers": ["head_to_head_points", "wins"],
+    "reapply_head_to_head": true,
+    "points": \{"win": 2},
+    "zones": [\{"name": "Down", "places": [2, 3]}],
+    "results": [\{"home": "Ash", "away": "Birch", "score": [2, 1]}],
+    "live": [
+      \{"home": "Cedar", "away": "ash", "score": [0, 3], "minute": 92, "added_minutes": 6, "dismissed": [1, 0]}
+    ],
+    "fixtures": [\{"home": "Birch", "away": "Cedar", "today": true}, \{"home": "Birch", "away": "Ash"}]
+  }
+  """
+
+// Returns why the sample is refused after one edit.
+fn refusal(before: Str, after: Str) -> Text {
+  _ = parse(sample.replace(before, after)) catch e { return "{e.path}: {e.reason}" }
+  "accepted"
+}
+
+test "every part of a snapshot is read" {
+  league = parse(sample)
+  expect league.teams.map(team => team.points_adjustment) == [0, -2, 0]
+  expect league.tiebreakers == [:head_to_head_points, :wins] and league.reapply_head_to_head
+  expect league.points == Points { win: 2, draw: 1, loss: 0 }
+  expect league.zones == [Zone { name: "Down", places: Places { first: 2, last: 3 } }]
+
+  progress = Progress { minute: 92, added_minutes: 6, home_dismissed: 1 }
+  expect league.matches == [
+    Match { home: 0, away: 1, score: Score { home: 2, away: 1 }, state: :finished },
+    Match { home: 2, away: 0, score: Score { home: 0, away: 3 }, state: :live(progress) },
+    Match { home: 1, away: 2, state: :later_today },
+    Match { home: 1, away: 0, state: :scheduled },
+  ]
+}
+
+test "teams have to be named once, and play someone else" {
+  expect refusal(`"name": "Cedar"`, `"name": "ASH"`) == "teams[2].name: ASH is listed twice"
+  expect refusal(`"name": "Cedar"`, `"name": " "`) == "teams[2].name: can't be blank"
+  expect refusal(`"away": "Cedar"`, `"away": "Elm"`)
+    == "fixtures[0].away: Elm isn't one of the teams"
+  expect refusal(`"away": "Birch"`, `"away": "Ash"`) == "results[0]: Ash can't play itself"
+  expect parse(`{"teams": [], "tiebreakers": [], "zones": []}`) fails Invalid { path: "teams", .. }
+}
+
+test "a team can't be in two live matches" {
+  second = `"live": [{"home": "Ash", "away": "Birch", "score": [0, 0], "minute": 1},`
+  expect refusal(`"live": [`, second) == "live[1]: Ash is already playing"
+}
+
+test "a schedule is checked against matches_per_team" {
+  expect refusal(`"zones"`, `"matches_per_team": 3, "zones"`)
+    == "matches_per_team: is 3, but Cedar has 2 matches"
+  complete = sample.replace(`, {"home": "Birch", "away": "Ash"}]`, `], "matches_per_team": 2`)
+  expect parse(complete).matches.size == 3
+}
+
+test "numbers out of range and unknown words are refused" {
+  expect refusal("[2, 1]", "[2, -1]").starts_with("results[0].score")
+  expect refusal("[1, 0]", "[5, 0]").starts_with("live[0].dismissed")
+  expect refusal("[2, 3]", each("[0, 1]", "[3, 2]", "[2, 4]")).starts_with("zones[0].places")
+  expect refusal(`"win": 2`, `"win": 0`).starts_with("points")
+  expect refusal(`"wins"`, `"luck"`).starts_with("tiebreakers[1]")
+  expect refusal(`"head_to_head_points"`, `"wins"`) == "tiebreakers[1]: wins is listed twice"
+  expect refusal(`"today"`, `"tday"`).starts_with("fixtures[0]")
+}
