@@ -72,3 +72,10 @@ pub data League {
 }
 
 pub fn League.team_ids(self) -> List<TeamId> { List.filled_by(@teams.size, id => id) }
+
+// The finished matches, and the live ones at their current scores.
+pub fn League.results_so_far(self) -> List<Result> {
+  @matches
+    .filter(game => game.state is :finished | :live(_))
+    .map(game => Result { home: game.home, away: game.away, score: game.score })
+}
