@@ -6,10 +6,10 @@
   ],
   "matches_per_team": 6,
   "teams": [
-    {"name": "Ashford"},
-    {"name": "Brookley"},
-    {"name": "Carwick"},
-    {"name": "Dunmere"}
+    {"name": "Ashford", "scoring_rate": 1.8},
+    {"name": "Brookley", "scoring_rate": 1.4},
+    {"name": "Carwick", "scoring_rate": 1.1},
+    {"name": "Dunmere", "scoring_rate": 0.9}
   ],
   "results": [
     {"home": "Ashford", "away": "Brookley", "score": [1, 1]},

@@ -53,7 +53,26 @@ pub table Tiebreaker           | measure: Measure | is_head_to_head: Bool {
   head_to_head_away_goals      | :away_goals      | true
 }
 
-pub data Team { name: Text, points_adjustment: i32 = 0 }
+pub type NonNegative = F64 where it >= 0.0, "can't be negative"
+
+pub data Team {
+  name: Text,
+  // Goals per match against an average opponent, on neutral ground and with the score level.
+  scoring_rate: NonNegative,
+  // Multiplies the scoring rate of this team's opponents.
+  conceding_factor: NonNegative = 1.0,
+  points_adjustment: i32 = 0,
+}
+
+// What a side's scoring rate is multiplied by in each situation.
+pub data Factors {
+  home: NonNegative = 1.1,
+  away: NonNegative = 0.9,
+  leading: NonNegative = 0.9,
+  trailing: NonNegative = 1.1,
+  own_dismissal: NonNegative = 0.7,
+  opponent_dismissal: NonNegative = 1.25,
+}
 
 // A run of places, counted from 1.
 pub data Places { first: Int, last: Int }
@@ -69,6 +88,7 @@ pub data League {
   tiebreakers: List<Tiebreaker> = [],
   // Whether teams that a mini table leaves level get a smaller mini table of their own.
   reapply_head_to_head: Bool = false,
+  factors: Factors = Factors {},
 }
 
 pub fn League.team_ids(self) -> List<TeamId> { List.filled_by(@teams.size, id => id) }

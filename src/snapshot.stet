@@ -2,8 +2,10 @@
 import json { Json }
 import unicode
 import ./league {
-  Dismissed, League, Match, Places, Points, Progress, Score, State, Team, TeamId, Tiebreaker, Zone,
+  Dismissed, Factors, League, Match, Places, Points, Progress, Score, State, Team, TeamId,
+  Tiebreaker, Zone,
 }
+import ./play
 
 // `path` is where the mistake is in the JSON, such as `results[3].home`.
 pub data Invalid { path: Text, reason: Text }
@@ -13,6 +15,7 @@ data Snapshot {
   tiebreakers: List<Tiebreaker>,
   reapply_head_to_head: Bool = false,
   points: Points = Points {},
+  factors: Factors = Factors {},
   zones: List<ZoneEntry>,
   matches_per_team: Size? = none,
   results: List<ResultEntry> = [],
@@ -50,14 +53,18 @@ pub fn parse(source: [u8]) -> League {
     check_schedule(snapshot.teams, matches, expected)
   }
 
-  League {
+  league = League {
     teams: snapshot.teams,
     matches,
     zones: read_zones(snapshot.zones, snapshot.teams.size),
     points: snapshot.points,
     tiebreakers: snapshot.tiebreakers,
     reapply_head_to_head: snapshot.reapply_head_to_head,
+    factors: snapshot.factors,
   }
+
+  check_rates(league)
+  league
 }
 
 type Roster { ids: Map<Text, TeamId> }
@@ -134,6 +141,22 @@ fn check_schedule(teams: [Team], matches: [Match], expected: Size) {
       fail Invalid {
         path: "matches_per_team",
         reason: "is {expected}, but {team.name} has {count.with_noun("match", "matches")}",
+      }
+    }
+  }
+}
+
+// A side scores at most once a minute, so a higher rate couldn't be played as it was given.
+fn check_rates(league: League) {
+  for game in league.matches {
+    if game.state is :finished { continue }
+    rest = play.rest_of(league, game)
+    for (team, chances) in [(game.home, rest.home), (game.away, rest.away)] {
+      if not chances.are_probabilities() {
+        fail Invalid {
+          path: "teams[{team}].scoring_rate",
+          reason: "is more than a goal a minute once it's adjusted",
+        }
       }
     }
   }

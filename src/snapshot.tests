@@ -1,6 +1,11 @@
 const sample = """
   \{
-    "teams": [\{"name": "Ash"}, \{"name": "Birch", "points_adjustment": -2}, \{"name": "Cedar"}],
+    "teams": [
+      \{"name": "Ash", "scoring_rate": 1.5, "conceding_factor": 0.8},
+      \{"name": "Birch", "scoring_rate": 1, "points_adjustment": -2},
+      \{"name": "Cedar", "scoring_rate": 0}
+    ],
+    "factors": \{"trailing": 1.3},
     "tiebreakers": ["head_to_head_points", "wins"],
     "reapply_head_to_head": true,
     "points": \{"win": 2},
@@ -23,6 +28,8 @@ test "every part of a snapshot is read" {
   league = parse(sample)
   expect league.teams.map(team => team.points_adjustment) == [0, -2, 0]
   expect league.tiebreakers == [:head_to_head_points, :wins] and league.reapply_head_to_head
+  expect league.teams[0] == Team { name: "Ash", scoring_rate: 1.5, conceding_factor: 0.8 }
+  expect league.factors == Factors { trailing: 1.3 }
   expect league.points == Points { win: 2, draw: 1, loss: 0 }
   expect league.zones == [Zone { name: "Down", places: Places { first: 2, last: 3 } }]
 
@@ -64,4 +71,12 @@ test "numbers out of range and unknown words are refused" {
   expect refusal(`"wins"`, `"luck"`).starts_with("tiebreakers[1]")
   expect refusal(`"head_to_head_points"`, `"wins"`) == "tiebreakers[1]: wins is listed twice"
   expect refusal(`"today"`, `"tday"`).starts_with("fixtures[0]")
+}
+
+test "a rate that can't be played is refused" {
+  too_high = "teams[0].scoring_rate: is more than a goal a minute once it's adjusted"
+  expect refusal("1.5", each("150", "1e308")) == too_high
+  expect refusal("1.3", "130") == too_high
+  expect refusal("1.5", "-1.5") == "teams[0].scoring_rate: can't be negative"
+  expect refusal("1.3", "-1") == "factors.trailing: can't be negative"
 }
