@@ -27,6 +27,8 @@ pub data Progress {
 
 pub type State = finished | live(Progress) | later_today | scheduled
 
+pub fn State.is_open_today(self) -> Bool { self is :live(_) | :later_today }
+
 // `score` is the goals so far, which is 0-0 before kick-off.
 pub data Match { home: TeamId, away: TeamId, score: Score = Score {}, state: State }
 
@@ -77,6 +79,8 @@ pub data Factors {
 // A run of places, counted from 1.
 pub data Places { first: Int, last: Int }
 
+pub fn Places.only(place: Int) -> Places { Places { first: place, last: place } }
+
 // Places that mean something, such as the title or relegation.
 pub data Zone { name: Text, places: Places }
 
@@ -98,4 +102,17 @@ pub fn League.results_so_far(self) -> List<Result> {
   @matches
     .filter(game => game.state is :finished | :live(_))
     .map(game => Result { home: game.home, away: game.away, score: game.score })
+}
+
+// The goals already scored stand, and a finished match gets no more.
+pub spec fn Match.can_end_as(self, ending: Result) -> Bool {
+  ending.home == @home
+    and ending.away == @away
+    and ending.score.home >= @score.home
+    and ending.score.away >= @score.away
+    and (@state is not :finished or ending.score == @score)
+}
+
+pub spec fn League.can_end_as(self, results: [Result]) -> Bool {
+  results.size == @matches.size and every at, game in @matches { game.can_end_as(results[at]) }
 }

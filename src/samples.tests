@@ -1,5 +1,8 @@
 // Small leagues and results for tests to share.
-import ./league { League, Match, Progress, Result, Score, Team, TeamId }
+import random
+import ./league {
+  League, Match, Places, Points, Progress, Result, Score, Team, TeamId, Tiebreaker, Zone,
+}
 
 // A league whose teams are named A, B, C and so on.
 pub fn league_of(team_count: u8) -> League {
@@ -24,3 +27,35 @@ pub fn live(home: TeamId, home_goals: Size, away_goals: Size, away: TeamId, minu
 }
 
 pub fn fixture(home: TeamId, away: TeamId) -> Match { Match { home, away, state: :scheduled } }
+
+// Two to five teams, with their own points, adjustments and tiebreakers, and matches in any state.
+pub fn random_league(seed: u32) -> League {
+  var rng = random.new(seed)
+  var league = league_of(u8(rng.between(2, 5)))
+  team_count = league.teams.size
+  loss = u8(rng.below(2))
+  draw = loss + u8(rng.below(2))
+  league.points = Points { win: draw + u8(rng.below(3)), draw, loss }
+  league.tiebreakers = rng.sample(Tiebreaker.all, rng.below(4))
+  league.zones = [
+    Zone { name: "Title", places: Places.only(1) },
+    Zone { name: "Down", places: Places { first: rng.between(2, team_count), last: team_count } },
+  ]
+
+  for edit team in league.teams { team.points_adjustment = i32(rng.between(-4, 2)) }
+
+  open_count = rng.below(5)
+  for at in 0..open_count + rng.below(8) {
+    home = rng.below(team_count)
+    away = (home + rng.between(1, team_count - 1)) % team_count
+    league.matches.push(match rng.below(3) {
+      _ if at >= open_count => finished(home, rng.below(3), rng.below(3), away)
+      0 => live(home, rng.below(4), rng.below(4), away, u8(rng.below(100)))
+      1 => Match { home, away, state: :later_today }
+      else => fixture(home, away)
+    })
+  }
+
+  rng.shuffle(edit league.matches)
+  league
+}
