@@ -59,3 +59,22 @@ pub fn random_league(seed: u32) -> League {
   rng.shuffle(edit league.matches)
   league
 }
+
+// Every combination of wins, draws and losses in the matches that aren't finished.
+pub fn every_ending(league: League) -> List<List<Result>> {
+  var endings: List<List<Result>> = [[]]
+  for game in league.matches {
+    level = max(game.score.home, game.score.away)
+    scores: List<(Size, Size)> = if game.state is :finished {
+      [(game.score.home, game.score.away)]
+    } else {
+      [(level + 1, level), (level, level), (level, level + 1)]
+    }
+
+    endings = endings.flat_map(earlier => {
+      scores.map(((home, away)) => earlier + [played(game.home, home, away, game.away)])
+    })
+  }
+
+  endings
+}

@@ -98,6 +98,13 @@ pub spec fn is_in_points_order(league: League, results: [Result], order: [TeamId
   }
 }
 
+// Whether the season could end with these results and this order, under any tiebreakers at all.
+pub spec fn is_possible_table(league: League, results: [Result], order: [TeamId]) -> Bool {
+  league.can_end_as(results)
+    and fills_each_place_once(order, league.teams.size)
+    and is_in_points_order(league, results, order)
+}
+
 // Returns the teams from first place to last. `lots` lists every team, and decides the order of
 // those that no tiebreaker separates.
 pub fn finishing_order(league: League, results: [Result], lots: [TeamId]) -> List<TeamId> {

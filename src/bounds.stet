@@ -1,0 +1,124 @@
+// Works out which places a team can still finish in, from points alone.
+import ./league { League, Match, Places, Points, Result, TeamId }
+import ./standings { total_points }
+
+// The fewest and the most points that a team can end with.
+data Reach { least: Int, most: Int }
+
+// A live match can still end in any way, whatever its score and minute.
+fn reach_in(points: Points, game: Match, team: Int) -> Reach {
+  if game.state is :finished {
+    at_home = if team == game.home { points.earned(game.score.home, game.score.away) } else { 0 }
+    away = if team == game.away { points.earned(game.score.away, game.score.home) } else { 0 }
+    return Reach { least: at_home + away, most: at_home + away }
+  }
+
+  sides = Int(team == game.home) + Int(team == game.away)
+  Reach { least: sides * points.loss, most: sides * points.win }
+}
+
+fn reach(league: League, team: TeamId) -> Reach {
+  claim every results: [Result] {
+    if league.can_end_as(results) {
+      result.least <= total_points(league, results, team) <= result.most
+    }
+  }
+
+  adjustment = league.teams[team].points_adjustment
+  var total = Reach { least: adjustment, most: adjustment }
+  for at, game in league.matches {
+    invariant every results: [Result] {
+      if league.can_end_as(results) {
+        total.least <= total_points(league, results[..at], team) <= total.most
+      }
+    }
+
+    part = reach_in(league.points, game, team)
+    total.least += part.least
+    total.most += part.most
+  }
+
+  total
+}
+
+// A team that could end level with another could finish on either side of it.
+fn places_within(reaches: [Reach], own: Reach) -> Places {
+  Places {
+    first: 1 + reaches.count(other => other.least > own.most),
+    last: reaches.size - reaches.count(other => other.most < own.least),
+  }
+}
+
+// However the season ends, and however its ties are broken, each team finishes within its bounds.
+pub spec fn always_hold(league: League, bounds: [Places]) -> Bool {
+  bounds.size == league.teams.size and every results: [Result] {
+    every order: [TeamId] {
+      if standings.is_possible_table(league, results, order) {
+        every at, team in order { bounds[team].first <= at + 1 <= bounds[team].last }
+      }
+    }
+  }
+}
+
+// Returns each team's best and worst place, by its id.
+pub fn possible_places(league: League) -> List<Places> {
+  claim always_hold(league, result)
+
+  reaches = league.team_ids().map(team => reach(league, team))
+  bounds = reaches.map(own => places_within(reaches, own))
+  prove every results: [Result] {
+    every order: [TeamId] {
+      if standings.is_possible_table(league, results, order) {
+        every at, team in order { bounds[team].first <= at + 1 <= bounds[team].last }
+      }
+    }
+  } by {
+    finishes_within(league, results, order, reaches)
+  }
+
+  bounds
+}
+
+proof fn finishes_within(league: League, results: [Result], order: [TeamId], reaches: [Reach]) {
+  require standings.is_possible_table(league, results, order), reaches.size == order.size
+  require every team, own in reaches {
+    own.least <= total_points(league, results, team) <= own.most
+  }
+
+  claim every at, team in order {
+    reaches.count(other => other.least > reaches[team].most) <= at
+      and reaches.count(other => other.most < reaches[team].least) < order.size - at
+  } by {
+    reordered(reaches, order)
+    counts_around(reaches, in_order(reaches, order), at)
+  }
+}
+
+spec fn in_order(reaches: [Reach], order: [Int]) -> [Reach] {
+  order.map(id => reaches.get(id) else Reach { least: 0, most: 0 })
+}
+
+proof fn reordered(reaches: [Reach], order: [Int]) {
+  require is_permutation(order, range_list(0, reaches.size))
+  claim is_permutation(in_order(reaches, order), reaches)
+  claim every at, id in order {
+    0 <= id < reaches.size and in_order(reaches, order)[at] == reaches[id]
+  }
+
+  permutation_map(order, range_list(0, reaches.size), id => reaches.get(id)
+    else Reach { least: 0, most: 0 })
+  prove in_order(reaches, range_list(0, reaches.size)) == reaches
+}
+
+// The teams that are out of a team's reach all finish above it, and those that can't reach it all
+// finish below it.
+proof fn counts_around(reaches: [Reach], ranked: [Reach], at: Int) {
+  require is_permutation(ranked, reaches), 0 <= at < ranked.size
+  require every lower in at..ranked.size { ranked[lower].least <= ranked[at].most }
+  require every higher in 0..=at { ranked[higher].most >= ranked[at].least }
+  claim reaches.count(other => other.least > ranked[at].most) <= at
+  claim reaches.count(other => other.most < ranked[at].least) < ranked.size - at
+
+  count_join(ranked[..at], ranked[at..], other => other.least > ranked[at].most)
+  count_join(ranked[..at + 1], ranked[at + 1..], other => other.most < ranked[at].least)
+}
