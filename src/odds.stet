@@ -1,0 +1,54 @@
+// Gives any team's chance of any places, from what the bounds prove and what the trials saw.
+import ./bounds
+import ./chance { Chance, Estimate }
+import ./league { League, Places, Result, TeamId }
+import ./standings
+import ./tally { Tally }
+
+pub type Odds {
+  pub readonly league: League,
+  pub readonly tally: Tally,
+  pub readonly possible_places: List<Places>,
+}
+  claim bounds.always_hold(@league, @possible_places)
+
+pub fn Odds.new(take league: League, take tally: Tally) -> Odds {
+  claim identical(result.league, old league)
+
+  possible_places = bounds.possible_places(league)
+  Odds { league, tally, possible_places }
+}
+
+spec fn agrees_with_finish(label: Chance, places: Places, place: Int) -> Bool {
+  if places.first <= place <= places.last {
+    label is not :eliminated
+  } else {
+    label is not :certain
+  }
+}
+
+pub fn Odds.chance(self, team: TeamId, places: Places) -> Chance {
+  spec best = @possible_places[team].first
+  spec worst = @possible_places[team].last
+  claim (result is :certain) == (places.first <= best and worst <= places.last)
+  claim if result is :eliminated { worst < places.first or places.last < best }
+  claim if result is :estimated(estimate) {
+    estimate.hits == @tally.hits(team, places) and estimate.trials == @tally.trials
+  }
+
+  // No later result, and no way of breaking a tie, can make either label false.
+  claim every results: [Result] {
+    every order: [TeamId] {
+      if standings.is_possible_table(@league, results, order) {
+        every at, finisher in order {
+          if finisher == team { agrees_with_finish(result, places, at + 1) }
+        }
+      }
+    }
+  }
+
+  possible = @possible_places[team]
+  if places.first <= possible.first and possible.last <= places.last { return :certain }
+  if possible.last < places.first or places.last < possible.first { return :eliminated }
+  :estimated(Estimate { hits: @tally.hits(team, places), trials: @tally.trials })
+}
