@@ -1,15 +1,21 @@
-// league-odds [SNAPSHOT]
+// league-odds [SNAPSHOT] [--trials N] [--seed N]
 //
 // Reads a league from the named file, or from standard input if there's none, and prints its odds.
 import cli
 import io
 import system
+import ./odds { Odds }
 import ./report
 import ./snapshot
+import ./trials
+
+type TrialCount = Size where it >= 1
 
 // Plays out the rest of a season many times, and prints each team's chance of each place.
 data Options {
-  file: cli.FileOrDash?,  // the league as JSON, which is otherwise read from standard input
+  file: cli.FileOrDash?,        // the league as JSON, which is otherwise read from standard input
+  trials: TrialCount = 20_000,  // how many times to play out the season
+  seed: Int = 1,                // chooses the random numbers, so the same seed gives the same odds
 }
 
 Options is cli.Cli { file as "SNAPSHOT" }
@@ -30,7 +36,7 @@ fn main() -> u8 {
     return report_error(1, if e.path.is_empty() { e.reason } else { "{e.path}: {e.reason}" })
   }
 
-  output = report.text(league)
+  output = report.text(Odds.new(league, trials.run(league, options.trials, options.seed)))
   io.with_stdout(add => add(output)) catch e {
     return report_error(3, "the output is incomplete: {e.text()}")
   }

@@ -9,9 +9,18 @@ fn with_tool(scene: fn()) {
 
 test "the table counts live scores, and comes from a file or standard input" with scenarios {
   with_tool(() => {
-    printed = run_command("league.json")
-    expect printed.stdout.contains("2  Ashford   6  +5   11\n")
-    expect run_command(each("", "-"), input: last_day) == printed
+    printed = run_command("league.json --trials 100")
+    expect printed.stdout.contains("2  Ashford   6  +5   11       43.0%  eliminated\n")
+    expect run_command(each("--trials 100", "- --trials 100"), input: last_day) == printed
+  })
+}
+
+test "the options choose the trials" with scenarios {
+  with_tool(() => {
+    printed = run_command("league.json --trials 300 --seed 5").stdout
+    expect printed.contains("From 300 trials.")
+    expect run_command("league.json --trials 300 --seed 5").stdout == printed
+    expect run_command("league.json --trials 300 --seed 6").stdout != printed
   })
 }
 
@@ -22,6 +31,7 @@ test "each kind of mistake has its message and exit code" with scenarios {
     expect run_command("", input: "\{}")
       == CommandResult { exit_code: 1, stderr: "league-odds: teams: is needed\n" }
     expect run_command("", input: "nonsense").exit_code == 1
+    expect run_command("league.json --trials 0").exit_code == 2
     expect run_command("--help").stdout.contains("usage")
   })
 }
@@ -32,12 +42,12 @@ test "a damaged snapshot is refused or reported, without a panic" (position: u16
   index = Int(position) % input.size
   if new_byte is some(byte) { input[index] = byte } else { input.truncate(index) }
   league = snapshot.parse(input) catch _ { return }
-  expect report.text(league).contains("Pts")
+  expect report.text(Odds.new(league, trials.run(league, 3, 1))).contains("Pts")
 }
 
 test "a reader that goes away ends the tool with 141" with scenarios {
   with_tool(() => {
-    process = start_command("league.json")
+    process = start_command("league.json --trials 100")
     process.close_output()
     expect process.wait_for_exit(1m) == 141
   })

@@ -1,25 +1,90 @@
 // Lays the odds out for a terminal.
+import printf
 import unicode
-import ./league { League }
+import ./league { Places, TeamId }
+import ./odds { Odds }
 import ./standings
 
-pub fn text(league: League) -> Text {
-  results = league.results_so_far()
-  rows = standings.add_up(league, results)
-  var lines: List<List<Text>> = [["", "Team", "P", "GD", "Pts"]]
-  for at, team in standings.finishing_order(league, results, league.team_ids()) {
+const places_per_line = 5
+
+const legend = """
+  certain, eliminated: points bounds prove it.
+  likely, unlikely: it happened in every trial or in none, but the bounds don't prove it.
+  """
+
+pub fn text(odds: Odds) -> Text {
+  league = odds.league
+  order = standings.finishing_order(league, league.results_so_far(), league.team_ids())
+  var sections: List<Text> = [league_table(odds, order)]
+  for team in order { sections.push(team_section(odds, team)) }
+  sections.push("From {odds.tally.trials.with_noun("trial", "trials")}.\n{legend}\n")
+  sections.join("\n")
+}
+
+fn league_table(odds: Odds, order: [TeamId]) -> Text {
+  league = odds.league
+  rows = standings.add_up(league, league.results_so_far())
+  headings: List<Text> = ["", "Team", "P", "GD", "Pts"]
+  var lines: List<List<Text>> = [headings + league.zones.map(zone => zone.name)]
+  for at, team in order {
     row = rows[team]
-    lines.push([
+    standing: List<Text> = [
       "{at + 1}",
       league.teams[team].name,
       "{row.played}",
       signed(row.goal_difference()),
       "{row.points}",
-    ])
+    ]
+
+    lines.push(standing + league.zones.map(zone => odds.chance(team, zone.places).text()))
   }
 
-  "Table, with live scores as they stand\n"
-    + unicode.format_table(lines, [:right, :left, :right, :right, :right])
+  alignments =
+    List.filled_by(lines[0].size, at => if at == 1 { unicode.Align.left } else { :right })
+  "Table, with live scores as they stand\n" + unicode.format_table(lines, alignments)
+}
+
+fn team_section(odds: Odds, team: TeamId) -> Text {
+  name = printf.replace_control_chars(odds.league.teams[team].name)
+  "{name}\n"
+    + indented_table(place_chances(odds, team).chunks(places_per_line).map(line => copy line))
+}
+
+// Lists the team's chance of each place. Neighbors that share a word share an entry, but those that
+// share a percentage don't, since it would read as their total.
+fn place_chances(odds: Odds, team: TeamId) -> List<Text> {
+  var runs = List<(Places, Text)>()
+  for place in 1..=odds.league.teams.size {
+    shown = odds.chance(team, Places.only(place)).text()
+    if runs.last() is some((_, previous)) and previous == shown and not shown.ends_with("%") {
+      runs[runs.size - 1].0.last = place
+    } else {
+      runs.push((Places.only(place), shown))
+    }
+  }
+
+  runs.map(((places, shown)) => "{places_text(places)} {shown}")
+}
+
+fn indented_table(rows: [List<Text>]) -> Text {
+  unicode.format_table(rows, []).lines().map(line => "  {line}\n").join("")
+}
+
+fn places_text(places: Places) -> Text {
+  if places.first == places.last { return ordinal(places.first) }
+  "{ordinal(places.first)}-{ordinal(places.last)}"
+}
+
+fn ordinal(place: Int) -> Text {
+  suffix = match place % 10 {
+    _ if place % 100 is 11..=13 => "th"
+    1 => "st"
+    2 => "nd"
+    3 => "rd"
+    else => "th"
+  }
+
+  "{place}{suffix}"
 }
 
 fn signed(number: Int) -> Text {

@@ -1,0 +1,49 @@
+import ./league { League, Zone }
+import ./samples { finished, league_of, live }
+import ./trials
+
+fn report_on(league: League) -> Text { text(Odds.new(league, trials.run(league, 1000, 1))) }
+
+expect [1, 2, 3, 4, 11, 12, 13, 21, 112].map(ordinal).join(" ")
+  == "1st 2nd 3rd 4th 11th 12th 13th 21st 112th"
+
+test "a report has the table, and each team's chance of each place" {
+  league = League {
+    ..league_of(4),
+    matches: [finished(3, 1, 0, 0), finished(3, 2, 0, 1), live(1, 9, 0, 2, 94)],
+    tiebreakers: [:goal_difference],
+    zones: [Zone { name: "Promotion", places: Places { first: 1, last: 2 } }],
+  }
+
+  expect report_on(league) == """
+    Table, with live scores as they stand
+       Team  P  GD  Pts  Promotion
+    1  D     2  +3    6    certain
+    2  B     2  +7    3     likely
+    3  A     1  -1    0   unlikely
+    4  C     1  -9    0   unlikely
+
+    D
+      1st certain  2nd-4th eliminated
+
+    B
+      1st eliminated  2nd likely  3rd-4th unlikely
+
+    A
+      1st eliminated  2nd unlikely  3rd likely  4th unlikely
+
+    C
+      1st eliminated  2nd-3rd unlikely  4th likely
+
+    From 1,000 trials.
+    {legend}
+
+    """
+}
+
+test "a name can't send escapes to the terminal" {
+  var league = League { ..league_of(2), matches: [live(0, 0, 0, 1, 10)] }
+  league.teams[0].name = "A\u{1b}[2J"
+  league.zones = [Zone { name: "\u{1b}[2J", places: Places.only(1) }]
+  expect not report_on(league).contains("\u{1b}")
+}
