@@ -15,7 +15,8 @@ pub fn Estimate.text(self) -> Text {
   "{tenths / 10}.{tenths % 10}%"
 }
 
-pub type Chance = certain | eliminated | estimated(Estimate)
+// A chance is `untried` if it's open, and supposes a result that no trial had.
+pub type Chance = certain | eliminated | estimated(Estimate) | untried
 
 pub fn Chance.text(self) -> Text {
   claim (result == "certain") == (self is :certain)
@@ -26,5 +27,6 @@ pub fn Chance.text(self) -> Text {
     :certain => "certain"
     :eliminated => "eliminated"
     :estimated(estimate) => estimate.text()
+    :untried => "no trials"
   }
 }

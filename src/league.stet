@@ -104,6 +104,21 @@ pub fn League.results_so_far(self) -> List<Result> {
     .map(game => Result { home: game.home, away: game.away, score: game.score })
 }
 
+// Ends the match with this outcome, by adding as few goals as it takes.
+pub fn Match.finish_with(edit self, outcome: Outcome) {
+  claim @state is :finished and @score.outcome() == outcome
+  claim @score.home >= old @score.home and @score.away >= old @score.away
+
+  (home, away) = (@score.home, @score.away)
+  @score = match outcome {
+    :home_win => Score { home: max(home, away + 1), away }
+    :draw => Score { home: max(home, away), away: max(home, away) }
+    :away_win => Score { home, away: max(away, home + 1) }
+  }
+
+  @state = :finished
+}
+
 // The goals already scored stand, and a finished match gets no more.
 pub spec fn Match.can_end_as(self, ending: Result) -> Bool {
   ending.home == @home

@@ -4,12 +4,9 @@
 import cli
 import io
 import system
-import ./odds { Odds }
+import ./forecast { Forecast, TrialCount }
 import ./report
 import ./snapshot
-import ./trials
-
-type TrialCount = Size where it >= 1
 
 // Plays out the rest of a season many times, and prints each team's chance of each place.
 data Options {
@@ -36,7 +33,7 @@ fn main() -> u8 {
     return report_error(1, if e.path.is_empty() { e.reason } else { "{e.path}: {e.reason}" })
   }
 
-  output = report.text(Odds.new(league, trials.run(league, options.trials, options.seed)))
+  output = report.text(Forecast.new(league, options.trials, options.seed))
   io.with_stdout(add => add(output)) catch e {
     return report_error(3, "the output is incomplete: {e.text()}")
   }

@@ -42,7 +42,7 @@ test "a damaged snapshot is refused or reported, without a panic" (position: u16
   index = Int(position) % input.size
   if new_byte is some(byte) { input[index] = byte } else { input.truncate(index) }
   league = snapshot.parse(input) catch _ { return }
-  expect report.text(Odds.new(league, trials.run(league, 3, 1))).contains("Pts")
+  expect report.text(Forecast.new(league, 3, 1)).contains("Pts")
 }
 
 test "a reader that goes away ends the tool with 141" with scenarios {

@@ -32,6 +32,7 @@ pub fn Odds.chance(self, team: TeamId, places: Places) -> Chance {
   spec worst = @possible_places[team].last
   claim (result is :certain) == (places.first <= best and worst <= places.last)
   claim if result is :eliminated { worst < places.first or places.last < best }
+  claim if result is :untried { @tally.trials == 0 }
   claim if result is :estimated(estimate) {
     estimate.hits == @tally.hits(team, places) and estimate.trials == @tally.trials
   }
@@ -50,5 +51,6 @@ pub fn Odds.chance(self, team: TeamId, places: Places) -> Chance {
   possible = @possible_places[team]
   if places.first <= possible.first and possible.last <= places.last { return :certain }
   if possible.last < places.first or places.last < possible.first { return :eliminated }
+  if @tally.trials == 0 { return :untried }
   :estimated(Estimate { hits: @tally.hits(team, places), trials: @tally.trials })
 }

@@ -1,7 +1,8 @@
 // Lays the odds out for a terminal.
 import printf
 import unicode
-import ./league { Places, TeamId }
+import ./forecast { Forecast }
+import ./league { League, Match, Outcome, Places, TeamId }
 import ./odds { Odds }
 import ./standings
 
@@ -12,10 +13,12 @@ const legend = """
   likely, unlikely: it happened in every trial or in none, but the bounds don't prove it.
   """
 
-pub fn text(odds: Odds) -> Text {
+pub fn text(forecast: Forecast) -> Text {
+  odds = forecast.odds
   league = odds.league
   order = standings.finishing_order(league, league.results_so_far(), league.team_ids())
   var sections: List<Text> = [league_table(odds, order)]
+  if not forecast.today.is_empty() { sections.push(todays_matches(forecast)) }
   for team in order { sections.push(team_section(odds, team)) }
   sections.push("From {odds.tally.trials.with_noun("trial", "trials")}.\n{legend}\n")
   sections.join("\n")
@@ -42,6 +45,30 @@ fn league_table(odds: Odds, order: [TeamId]) -> Text {
   alignments =
     List.filled_by(lines[0].size, at => if at == 1 { unicode.Align.left } else { :right })
   "Table, with live scores as they stand\n" + unicode.format_table(lines, alignments)
+}
+
+fn todays_matches(forecast: Forecast) -> Text {
+  var lines: List<List<Text>> = [
+    ["Today's matches", "Minute", "Sent off", "Home win", "Draw", "Away win"],
+  ]
+  for today in forecast.today {
+    var cells: List<Text> = [match_text(forecast.odds.league, today.game), "later", ""]
+    if today.game.state is :live(progress) {
+      cells[1] = "{progress.minute}'"
+      if progress.home_dismissed + progress.away_dismissed > 0 {
+        cells[2] = "{progress.home_dismissed}-{progress.away_dismissed}"
+      }
+    }
+
+    lines.push(cells + Outcome.all.map(outcome => today.chance_of(outcome).text()))
+  }
+
+  unicode.format_table(lines, [:left, :right, :right, :right, :right, :right])
+}
+
+fn match_text(league: League, game: Match) -> Text {
+  between = if game.state is :live(_) { "{game.score.home}-{game.score.away}" } else { "v" }
+  "{league.teams[game.home].name} {between} {league.teams[game.away].name}"
 }
 
 fn team_section(odds: Odds, team: TeamId) -> Text {

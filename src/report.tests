@@ -1,8 +1,7 @@
 import ./league { League, Zone }
 import ./samples { finished, league_of, live }
-import ./trials
 
-fn report_on(league: League) -> Text { text(Odds.new(league, trials.run(league, 1000, 1))) }
+fn report_on(league: League) -> Text { text(Forecast.new(league, 1000, 1)) }
 
 expect [1, 2, 3, 4, 11, 12, 13, 21, 112].map(ordinal).join(" ")
   == "1st 2nd 3rd 4th 11th 12th 13th 21st 112th"
@@ -22,6 +21,9 @@ test "a report has the table, and each team's chance of each place" {
     2  B     2  +7    3     likely
     3  A     1  -1    0   unlikely
     4  C     1  -9    0   unlikely
+
+    Today's matches  Minute  Sent off  Home win      Draw  Away win
+    B 9-0 C             94'              likely  unlikely  unlikely
 
     D
       1st certain  2nd-4th eliminated

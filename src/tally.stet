@@ -16,13 +16,6 @@ pub fn Tally.record(edit self, order: [TeamId]) {
   for at, team in order { @finishes[team][at] += 1 }
 }
 
-pub fn Tally.add(edit self, other: Tally) {
-  @trials += other.trials
-  for team, counts in other.finishes {
-    for at, count in counts { @finishes[team][at] += count }
-  }
-}
-
 // The number of trials in which the team finished in one of these places.
 pub fn Tally.hits(self, team: TeamId, places: Places) -> Size {
   @finishes[team][places.first - 1..places.last].sum()

@@ -1,13 +1,14 @@
 // Plays out the rest of a season many times, and counts where the teams finish.
 import parallel
 import random
-import ./league { League, Result, TeamId }
+import ./league { League, Outcome, Result, TeamId }
 import ./play { Rest }
 import ./standings
 import ./tally { Tally }
 
-// The trials are split into this many parts, for the cores to share.
-const parts = 16
+// The cores play this many trials between them, which are then counted. Giving each core its own
+// counts would take far more memory in a large league.
+const batch_size = 512
 
 // One way that the season could end: a result for each match, and the teams from first to last.
 data Trial { results: List<Result>, order: List<TeamId> }
@@ -44,13 +45,42 @@ fn play_trial(league: League, rests: [Rest], seed: Int, number: Int) -> Trial {
   Trial { results, order }
 }
 
-pub fn run(league: League, count: Size, seed: Int) -> Tally {
+// The trials, divided by how one match ended. `by_outcome` is in the order of `Outcome.all`.
+pub data Split { match_at: Size, by_outcome: List<Tally> }
+
+// `today` has each match that's live or starts later today.
+pub data Counts { overall: Tally, today: List<Split> }
+
+fn Counts.new(league: League) -> Counts {
+  overall = Tally.new(league.teams.size)
+  var today = List<Split>()
+  for match_at, game in league.matches {
+    if game.state.is_open_today() {
+      today.push(Split { match_at, by_outcome: List.filled(Outcome.all.size, overall) })
+    }
+  }
+
+  Counts { overall, today }
+}
+
+fn Counts.record(edit self, trial: Trial) {
+  @overall.record(trial.order)
+  for edit split in @today {
+    outcome = trial.results[split.match_at].score.outcome()
+    split.by_outcome[Int(outcome)].record(trial.order)
+  }
+}
+
+pub fn run(league: League, count: Size, seed: Int) -> Counts {
   rests = league.matches.map(game => play.rest_of(league, game))
-  parallel.fold(
-    count,
-    parts,
-    Tally.new(league.teams.size),
-    (edit tally, number) => tally.record(play_trial(league, rests, seed, number).order),
-    (edit tally, take part) => tally.add(part),
-  )
+  var counts = Counts.new(league)
+  for start in 0..count by batch_size {
+    batch = parallel.filled_by(min(batch_size, count - start), offset => {
+      play_trial(league, rests, seed, start + offset)
+    })
+
+    for trial in batch { counts.record(trial) }
+  }
+
+  counts
 }

@@ -4,7 +4,7 @@ import ./samples { finished, fixture, league_of, live, random_league }
 test "each trial is counted once for every team, and once for every place" (seed: u32) {
   league = random_league(seed)
   teams = league.team_ids()
-  tally = run(league, 37, seed)
+  tally = run(league, 37, seed).overall
   expect tally.trials == 37
   for team in teams {
     expect tally.hits(team, Places { first: 1, last: teams.size }) == 37
@@ -17,13 +17,13 @@ test "each trial is counted once for every team, and once for every place" (seed
 
 test "a finished season has one table" {
   league = League { ..league_of(3), matches: [finished(1, 1, 0, 0), finished(1, 0, 0, 2)] }
-  tally = run(league, 50, 1)
+  tally = run(league, 50, 1).overall
   for at, team in [1, 2, 0] { expect tally.hits(team, Places.only(at + 1)) == 50 }
 }
 
 test "teams that nothing separates share a place evenly" {
   league = League { ..league_of(2), matches: [finished(0, 1, 1, 1)] }
-  expect 4800 < run(league, 10_000, 1).hits(0, Places.only(1)) < 5200
+  expect 4800 < run(league, 10_000, 1).overall.hits(0, Places.only(1)) < 5200
 }
 
 test "a seed repeats its trials, and another seed doesn't" {
@@ -35,7 +35,16 @@ test "a seed repeats its trials, and another seed doesn't" {
 test "the clock of a match that can't affect a team leaves its odds alone" {
   var league = League { ..league_of(4), matches: [live(2, 0, 0, 3, 20), fixture(0, 1)] }
   for team in [0, 1] { league.teams[team].points_adjustment = 10 }
-  before = run(league, 500, 1)
+  before = run(league, 500, 1).overall
   league.matches[0] = each(live(2, 0, 0, 3, 21), finished(2, 1, 0, 3))
-  expect run(league, 500, 1).hits(0, Places.only(1)) == before.hits(0, Places.only(1))
+  expect run(league, 500, 1).overall.hits(0, Places.only(1)) == before.hits(0, Places.only(1))
+}
+
+test "each trial is played once, however the batches fall" {
+  league = League { ..league_of(3), matches: [live(0, 1, 0, 1, 20), fixture(1, 2)] }
+  count = each(1, batch_size, 2 * batch_size + 1)
+  rests = league.matches.map(game => play.rest_of(league, game))
+  var one_by_one = Counts.new(league)
+  for number in 0..count { one_by_one.record(play_trial(league, rests, 9, number)) }
+  expect run(league, count, 9) == one_by_one
 }
