@@ -4,6 +4,7 @@ import unicode
 import ./forecast { Forecast }
 import ./league { League, Match, Outcome, Places, TeamId }
 import ./odds { Odds }
+import ./stakes
 import ./standings
 
 const places_per_line = 5
@@ -11,6 +12,7 @@ const places_per_line = 5
 const legend = """
   certain, eliminated: points bounds prove it.
   likely, unlikely: it happened in every trial or in none, but the bounds don't prove it.
+  Swing: how many percentage points the result will move the chance, on average.
   """
 
 pub fn text(forecast: Forecast) -> Text {
@@ -19,7 +21,7 @@ pub fn text(forecast: Forecast) -> Text {
   order = standings.finishing_order(league, league.results_so_far(), league.team_ids())
   var sections: List<Text> = [league_table(odds, order)]
   if not forecast.today.is_empty() { sections.push(todays_matches(forecast)) }
-  for team in order { sections.push(team_section(odds, team)) }
+  for team in order { sections.push(team_section(forecast, team)) }
   sections.push("From {odds.tally.trials.with_noun("trial", "trials")}.\n{legend}\n")
   sections.join("\n")
 }
@@ -71,10 +73,33 @@ fn match_text(league: League, game: Match) -> Text {
   "{league.teams[game.home].name} {between} {league.teams[game.away].name}"
 }
 
-fn team_section(odds: Odds, team: TeamId) -> Text {
-  name = printf.replace_control_chars(odds.league.teams[team].name)
-  "{name}\n"
-    + indented_table(place_chances(odds, team).chunks(places_per_line).map(line => copy line))
+fn team_section(forecast: Forecast, team: TeamId) -> Text {
+  name = printf.replace_control_chars(forecast.odds.league.teams[team].name)
+  entries = place_chances(forecast.odds, team)
+  var section =
+    "{name}\n" + indented_table(entries.chunks(places_per_line).map(line => copy line), [])
+  if not forecast.today.is_empty() { section += stakes_table(forecast, team) }
+  section
+}
+
+fn stakes_table(forecast: Forecast, team: TeamId) -> Text {
+  biggest = stakes.biggest(forecast, team)
+  if biggest.is_empty() { return "  No match today makes a measurable difference.\n" }
+
+  var lines: List<List<Text>> = [
+    ["Matters most", "For", "Swing", "If home win", "If draw", "If away win"],
+  ]
+  for stake in biggest {
+    cells: List<Text> = [
+      match_text(forecast.odds.league, stake.today.game),
+      stake.zone.name,
+      (100.0 * stake.swing).to_fixed(1),
+    ]
+
+    lines.push(cells + Outcome.all.map(outcome => stake.chance_after(outcome).text()))
+  }
+
+  indented_table(lines, [:left, :left, :right, :right, :right, :right])
 }
 
 // Lists the team's chance of each place. Neighbors that share a word share an entry, but those that
@@ -93,8 +118,8 @@ fn place_chances(odds: Odds, team: TeamId) -> List<Text> {
   runs.map(((places, shown)) => "{places_text(places)} {shown}")
 }
 
-fn indented_table(rows: [List<Text>]) -> Text {
-  unicode.format_table(rows, []).lines().map(line => "  {line}\n").join("")
+fn indented_table(rows: [List<Text>], alignments: [unicode.Align]) -> Text {
+  unicode.format_table(rows, alignments).lines().map(line => "  {line}\n").join("")
 }
 
 fn places_text(places: Places) -> Text {

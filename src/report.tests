@@ -1,4 +1,4 @@
-import ./league { League, Zone }
+import ./league { Progress, State, Zone }
 import ./samples { finished, league_of, live }
 
 fn report_on(league: League) -> Text { text(Forecast.new(league, 1000, 1)) }
@@ -27,20 +27,41 @@ test "a report has the table, and each team's chance of each place" {
 
     D
       1st certain  2nd-4th eliminated
+      No match today makes a measurable difference.
 
     B
       1st eliminated  2nd likely  3rd-4th unlikely
+      No match today makes a measurable difference.
 
     A
       1st eliminated  2nd unlikely  3rd likely  4th unlikely
+      No match today makes a measurable difference.
 
     C
       1st eliminated  2nd-3rd unlikely  4th likely
+      No match today makes a measurable difference.
 
     From 1,000 trials.
     {legend}
 
     """
+}
+
+test "a match that matters is shown with the chance after each result" {
+  var league = League { ..league_of(2), zones: [Zone { name: "Title", places: Places.only(1) }] }
+  league.teams[0].points_adjustment = 1
+  league.matches = [Match { home: 0, away: 1, state: :later_today }]
+  lines = report_on(league).lines().map(line => line.words().list().join(" "))
+  rows = lines.filter(line => line.starts_with("A v B Title"))
+  expect rows.size == 2
+  expect rows[0].ends_with(" certain certain eliminated")
+  expect rows[1].ends_with(" eliminated eliminated certain")
+}
+
+test "a live match is shown with its dismissals" {
+  state: State = :live(Progress { minute: 12, away_dismissed: 2 })
+  league = League { ..league_of(2), matches: [Match { home: 0, away: 1, state }] }
+  expect report_on(league).contains("A 0-0 B             12'       0-2 ")
 }
 
 test "a name can't send escapes to the terminal" {
