@@ -1,9 +1,10 @@
-// league-odds [SNAPSHOT] [--trials N] [--seed N]
+// league-odds [SNAPSHOT] [--trials N] [--seed N] [--json]
 //
 // Reads a league from the named file, or from standard input if there's none, and prints its odds.
 import cli
 import io
 import system
+import ./feed
 import ./forecast { Forecast, TrialCount }
 import ./report
 import ./snapshot
@@ -13,6 +14,7 @@ data Options {
   file: cli.FileOrDash?,        // the league as JSON, which is otherwise read from standard input
   trials: TrialCount = 20_000,  // how many times to play out the season
   seed: Int = 1,                // chooses the random numbers, so the same seed gives the same odds
+  json: Bool,                   // print JSON in place of tables
 }
 
 Options is cli.Cli { file as "SNAPSHOT" }
@@ -33,7 +35,8 @@ fn main() -> u8 {
     return report_error(1, if e.path.is_empty() { e.reason } else { "{e.path}: {e.reason}" })
   }
 
-  output = report.text(Forecast.new(league, options.trials, options.seed))
+  forecast = Forecast.new(league, options.trials, options.seed)
+  output = if options.json { feed.text(forecast) } else { report.text(forecast) }
   io.with_stdout(add => add(output)) catch e {
     return report_error(3, "the output is incomplete: {e.text()}")
   }

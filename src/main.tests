@@ -24,6 +24,14 @@ test "the options choose the trials" with scenarios {
   })
 }
 
+test "--json prints the feed" with scenarios {
+  with_tool(() => {
+    printed = run_command("league.json --trials 100 --json").stdout
+    expect printed.contains(`{"name":"Title","chance":{"label":"43.0%","probability":0.43}}`)
+    expect printed.contains(`{"name":"Relegation","chance":{"label":"eliminated"}}`)
+  })
+}
+
 test "each kind of mistake has its message and exit code" with scenarios {
   with_tool(() => {
     expect run_command("x")
