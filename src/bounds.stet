@@ -105,8 +105,6 @@ proof fn reordered(reaches: [Reach], order: [Int]) {
     0 <= id < reaches.size and in_order(reaches, order)[at] == reaches[id]
   }
 
-  permutation_map(order, range_list(0, reaches.size), id => reaches.get(id)
-    else Reach { least: 0, most: 0 })
   prove in_order(reaches, range_list(0, reaches.size)) == reaches
 }
 

@@ -63,8 +63,9 @@ pub fn Rest.play(self, start: Score, edit rng: Rng) -> Score {
 
   var score = start
   for minute in 0..@minutes {
+    // Each side keeps its goals, and adds at most one a minute.
     invariant start.home <= score.home <= start.home + minute
-    invariant start.away <= score.away <= start.away + minute
+      and start.away <= score.away <= start.away + minute
 
     lead = score.home - score.away
     if rng.chance(@home.with_lead(lead)) { score.home += 1 }

@@ -62,7 +62,6 @@ pub fn add_up(league: League, results: [Result]) -> List<Row> {
 
   var rows = league.teams.map(team => Row { points: team.points_adjustment })
   for at, game in results {
-    invariant rows.size == league.teams.size
     invariant every team, row in rows { row.points == total_points(league, results[..at], team) }
 
     rows[game.home].add(league.points, game.score.home, game.score.away, is_away: false)

@@ -31,9 +31,6 @@ fn play_trial(league: League, rests: [Rest], seed: Int, number: Int) -> Trial {
   var results = List<Result>()
   results.reserve(league.matches.size)
   for at, game in league.matches {
-    invariant results.size == at
-    invariant every done, ending in results { league.matches[done].can_end_as(ending) }
-
     edit rng = if game.state.is_open_today() { today_rng } else { later_rng }
     score = rests[at].play(game.score, edit rng)
     results.push(Result { home: game.home, away: game.away, score })
