@@ -4,7 +4,7 @@ import ./league { League, Match, Outcome }
 import ./odds { Odds }
 import ./trials { Split }
 
-pub type TrialCount = Size where it >= 1
+pub type TrialCount = Int where it >= 1
 
 pub type TodayMatch { pub readonly game: Match, by_outcome: List<Odds> }
 

@@ -68,7 +68,7 @@ fn Counts.record(edit self, trial: Trial) {
   }
 }
 
-pub fn run(league: League, count: Size, seed: Int) -> Counts {
+pub fn run(league: League, count: Int, seed: Int) -> Counts {
   rests = league.matches.map(game => play.rest_of(league, game))
   var counts = Counts.new(league)
   for start in 0..count by batch_size {
