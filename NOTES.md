@@ -12,3 +12,15 @@
 4. A result that merely never appeared in the trials is shown as unlikely, never as impossible, and one that always appeared is never shown as certain for that reason.
 5. More points always finish higher, and teams level on points are separated by the league's tiebreakers, in the league's order.
 6. The same snapshot and options always give the same odds.
+
+## Other rules
+- A live match can end in any way for the bounds, whatever its score and minute.
+- The bounds compare two teams at a time. A place that's out of reach only because rivals still play each other is "unlikely".
+- A match has 90 minutes and 5 added ones, unless the added time is given. A live match always has at least one minute left.
+- A side scores at most once a minute, and a snapshot whose adjusted rates ask for more is refused. Trials dismiss no more players, and the size of a lead doesn't change its factor.
+- Head-to-head tiebreakers that are listed in a row share one mini table. Points adjustments don't count in it.
+- Teams that no tiebreaker separates draw lots in each trial. In the table as it stands, they keep the snapshot's order.
+- Up to three matches are listed for a team: first those that move its chance of a zone, and then those that only move its chance of a "Top N" finish, each group by swing. A swing under 0.1 points, or one that sampling noise could explain, is left out, so more trials can reveal more matches.
+- A chance after a result that no trial had is shown as "no trials", unless the bounds settle it.
+- A percentage is never rounded to 0 or 100. It's shown as "<0.1%" or ">99.9%".
+- Team names are matched without regard to case. A snapshot is refused if it has an unknown field, a team in two live matches, or more than four players dismissed from one side.
