@@ -53,11 +53,11 @@ It's a JSON object, like [examples/last-day.json](examples/last-day.json). The f
 - Every trial fills each place exactly once, and a team with more points always finishes higher.
 - No trial takes away a goal that's been scored, or changes a finished match.
 - A chance is certain or eliminated only when the points bounds say so. No way of finishing the listed matches, or of breaking ties, can make that label false.
-- A chance that's estimated from trials is never worded as certain or eliminated, and it's worded as unlikely just when no trial had it.
+- A chance that's estimated from trials is never worded as certain or eliminated, and it's worded as unlikely just when its count of trials is zero. The counting is only tested.
 
 ## What's only tested
 
-- Reading the snapshot, counting the trials, and putting each chance in the right cell of the tables or the JSON.
+- Reading the snapshot, and putting each chance in the right cell of the tables or the JSON.
 - The tiebreakers and mini tables, against a slow model.
 - The scoring rates and their adjustments, against exactly computed chances.
 - That the bounds are as tight as comparing two teams at a time allows, and that the labels under "If home win" and the like hold in every ending with that result. Both are tried on every ending of small leagues.
