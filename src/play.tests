@@ -1,3 +1,4 @@
+import ./league { Team }
 import ./samples { fixture, league_of, live }
 
 fn scores(league: League, game: Match) -> List<Score> {
@@ -33,6 +34,37 @@ test "each dismissal lowers a side's rate and raises its opponent's" {
   short = rest_of(league_of(2), Match { home: 0, away: 1, state })
   expect (short.home.level / full.home.level - 0.7 * 0.7 * 1.25).abs() < 1e-12
   expect (short.away.level / full.away.level - 0.7 * 1.25 * 1.25).abs() < 1e-12
+}
+
+test "each side's rate has every one of the snapshot's factors, and no other" {
+  // With a prime for each factor, a product shows which of them went into it.
+  var league = league_of(2)
+  league.teams[0] = Team { name: "A", scoring_rate: 2.0, conceding_factor: 3.0 }
+  league.teams[1] = Team { name: "B", scoring_rate: 5.0, conceding_factor: 7.0 }
+  league.factors = Factors {
+    home: 11.0,
+    away: 13.0,
+    leading: 17.0,
+    trailing: 19.0,
+    own_dismissal: 23.0,
+    opponent_dismissal: 29.0,
+  }
+
+  state: State = :live(Progress { home_dismissed: 2, away_dismissed: 1 })
+  rest = rest_of(league, Match { home: 0, away: 1, state })
+  home = 2 * 7 * 11 * 23 * 23 * 29
+  away = 5 * 3 * 13 * 23 * 29 * 29
+  for (chances, level) in [(rest.home, home), (rest.away, away)] {
+    expect [chances.leading, chances.level, chances.trailing].map(chance => (95.0 * chance).round())
+      == [F64(17 * level), F64(level), F64(19 * level)]
+  }
+}
+
+test "both sides can score in the same minute" {
+  when_level = GoalChances { leading: 0.0, level: 1.0, trailing: 0.0 }
+  var rng = random.new(1)
+  expect Rest { minutes: 3, home: when_level, away: when_level }.play(Score {}, edit rng)
+    == Score { home: 3, away: 3 }
 }
 
 test "rates follow the score as it changes" {
