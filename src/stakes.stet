@@ -49,7 +49,7 @@ fn biggest_in(today: TodayMatch, team: TeamId, zones: [Zone]) -> Stake? {
   var stakes = List<Stake>()
   for zone in zones {
     estimates = estimates_by_outcome(today, team, zone.places)
-    if swing(estimates) >= least_swing and evidence(estimates) >= least_evidence {
+    if is_measurable(estimates) {
       stakes.push(Stake { today, team, zone, swing: swing(estimates) })
     }
   }
@@ -67,6 +67,10 @@ fn estimates_by_outcome(today: TodayMatch, team: TeamId, places: Places) -> List
       some(Estimate { hits: tally.hits(team, places), trials: tally.trials })
     }
   })
+}
+
+fn is_measurable(parts: [Estimate]) -> Bool {
+  swing(parts) >= least_swing and evidence(parts) >= least_evidence
 }
 
 fn pooled(parts: [Estimate]) -> Estimate {

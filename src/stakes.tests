@@ -1,5 +1,5 @@
 import ./league { League, Match }
-import ./samples { league_of, live }
+import ./samples { league_of, live, random_league }
 
 // Returns the home team and the zone of each match that matters to `team`.
 fn matters_to(team: TeamId, points: [i32], take matches: List<Match>) -> List<(TeamId, Text)> {
@@ -21,6 +21,12 @@ test "one lucky trial of a rare result isn't evidence" {
   common = Estimate { hits: 20, trials: 10_000 }
   expect evidence([common, Estimate { hits: 1, trials: 1 }]) < least_evidence
   expect evidence([common, Estimate { hits: 10, trials: 50 }]) > least_evidence
+}
+
+test "a swing under a tenth of a point is left out, however sure it is" {
+  common = Estimate { hits: 0, trials: 100_000 }
+  expect is_measurable([common, Estimate { hits: 51, trials: 51 }])
+  expect not is_measurable([common, Estimate { hits: 49, trials: 49 }])
 }
 
 test "a rival's match matters, and one far below doesn't" {
@@ -45,4 +51,81 @@ test "a zone comes before a bigger swing in place" {
 test "only the three biggest are listed" {
   matches = [live(1, 0, 1, 5, 40), live(2, 0, 0, 6, 75), live(3, 1, 0, 7, 5), live(4, 0, 0, 8, 5)]
   expect matters_to(0, [30, 28, 28, 28, 28, 0, 0, 0, 0], matches).map(stake => stake.0) == [3, 4, 2]
+}
+
+test "of the zones that a match moves, the one with the biggest swing is shown" {
+  // A win takes team 0 to the top, and it would take a defeat, which is rarer, to make it last.
+  title = Zone { name: "Title", places: Places.only(1) }
+  down = Zone { name: "Down", places: Places.only(3) }
+  var league = League { ..league_of(3), matches: [live(0, 0, 0, 2, 10)] }
+  for id, start in [i32(10), 12, 9] { league.teams[id].points_adjustment = start }
+  league.teams[2].scoring_rate = 0.7
+  league.zones = if each(false, true) { [title, down] } else { [down, title] }
+  expect biggest(Forecast.new(league, 2000, 1), 0).map(stake => stake.zone) == [title]
+}
+
+// A slow model, which works on a table of counts. It's 0 for a swing that should be left out.
+fn model_swing(today: TodayMatch, team: TeamId, places: Places) -> F64 {
+  rows = Outcome.all.map(outcome => {
+    tally = today.odds_after(outcome).tally
+    (F64(tally.hits(team, places)), F64(tally.trials))
+  })
+
+  total = rows.sum(((_, trials)) => trials)
+  share = rows.sum(((hits, _)) => hits) / total
+  var moved = 0.0, g_statistic = 0.0
+  for (hits, trials) in rows {
+    moved += (hits - share * trials).abs() / total
+    for (seen, expected) in [(hits, share * trials), (trials - hits, (1.0 - share) * trials)] {
+      if seen > 0.0 { g_statistic += 2.0 * seen * (seen / expected).ln() }
+    }
+  }
+
+  if moved >= 0.001 and g_statistic >= 20.0 { moved } else { 0.0 }
+}
+
+// Returns whether each of the matches to list is for a zone, and its swing.
+fn model_stakes(forecast: Forecast, team: TeamId) -> List<(Bool, F64)> {
+  league = forecast.odds.league
+  var found = List<(Bool, F64)>()
+  for today in forecast.today {
+    var for_zone = 0.0, for_place = 0.0
+    for zone in league.zones {
+      for_zone = max(for_zone, model_swing(today, team, zone.places))
+    }
+
+    for last in 1..=league.teams.size {
+      for_place = max(for_place, model_swing(today, team, Places { first: 1, last }))
+    }
+
+    if for_zone > 0.0 {
+      found.push((true, for_zone))
+    } else if for_place > 0.0 {
+      found.push((false, for_place))
+    }
+  }
+
+  found.sorted_by(entry => entry).reversed().first_items(3)
+}
+
+test "the matches that matter agree with a slow model" (seed: u32, has_zones: Bool) {
+  var league = random_league(seed)
+  if not has_zones { league.zones.clear() }
+  forecast = Forecast.new(league, 300, seed)
+  for team in league.team_ids() {
+    listed = biggest(forecast, team)
+    expected = model_stakes(forecast, team)
+    expect listed.size == expected.size
+    for at, stake in listed {
+      (is_for_zone, expected_swing) = expected[at]
+      places = stake.zone.places
+      expect (stake.swing - expected_swing).abs() < 1e-12
+      expect (stake.swing - model_swing(stake.today, team, places)).abs() < 1e-12
+      expect league.zones.has(stake.zone) == is_for_zone
+      expect is_for_zone or (places.first == 1 and stake.zone.name == "Top {places.last}")
+      for outcome in Outcome.all {
+        expect stake.chance_after(outcome) == stake.today.odds_after(outcome).chance(team, places)
+      }
+    }
+  }
 }
