@@ -10,3 +10,5 @@ test "a percentage is rounded to a tenth, but never to 0 or 100" {
   expect [1, 9, 10, 15, 3333, 6667, 9990, 9991, 9999].map(hits => shown(hits, 10_000))
     == ["<0.1%", "<0.1%", "0.1%", "0.2%", "33.3%", "66.7%", "99.9%", ">99.9%", ">99.9%"]
 }
+
+expect Chance.untried.text() == "no trials"
