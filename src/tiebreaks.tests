@@ -1,4 +1,5 @@
 import random
+import ./league { Points }
 import ./samples { league_of, played }
 
 // Ranks teams as if they were all level on points, by deducting whatever they earned.
@@ -52,8 +53,23 @@ test "a points deduction isn't held against a team in a mini table" {
   expect order_when_level(league, [played(1, 1, 0, 0)]) == [1, 0]
 }
 
+test "a mini table uses the league's own points" {
+  // Against the others, team 0 has a win and two defeats, and team 3 has three draws.
+  results = [
+    played(0, 1, 0, 1),
+    played(0, 0, 1, 2),
+    played(2, 1, 0, 0),
+    played(3, 0, 0, 1),
+    played(1, 0, 0, 3),
+    played(3, 0, 0, 2),
+  ]
+  league = League { ..league_of(4), tiebreakers: [:head_to_head_points] }
+  expect order_when_level(League { ..league, points: Points { win: 4 } }, results) == [2, 0, 3, 1]
+  expect order_when_level(League { ..league, points: Points { win: 2 } }, results) == [2, 3, 0, 1]
+}
+
 // A slow model, which compares two teams at a time and shares no code with the real ranking.
-fn model_value(name: Str, team: TeamId, games: [Result]) -> Int {
+fn model_value(points: Points, name: Str, team: TeamId, games: [Result]) -> Int {
   games.filter(game => game.home == team or game.away == team).sum(game => {
     is_away = game.away == team
     (scored, conceded) = if is_away {
@@ -63,7 +79,7 @@ fn model_value(name: Str, team: TeamId, games: [Result]) -> Int {
     }
 
     match name.trim_prefix("head_to_head_") {
-      "points" => if scored > conceded { 3 } else { Int(scored == conceded) }
+      "points" => Int([points.loss, points.draw, points.win][1 + (scored - conceded).sign()])
       "goal_difference" => scored - conceded
       "goals_for" => scored
       "away_goals" => if is_away { scored } else { 0 }
@@ -74,21 +90,21 @@ fn model_value(name: Str, team: TeamId, games: [Result]) -> Int {
   })
 }
 
-fn model_is_above(a: TeamId, b: TeamId, names: [Text], reapplies: Bool, games: [Result]) -> Bool {
-  var level: List<TeamId> = [0, 1, 2, 3, 4], mini = List<TeamId>(), at = 0, mini_start = 0
+fn model_is_above(a: TeamId, b: TeamId, names: [Text], league: League, games: [Result]) -> Bool {
+  var level = league.team_ids(), mini = List<TeamId>(), at = 0, mini_start = 0
   while at < names.size {
     name = names[at]
     is_mini = name.starts_with("head")
     if is_mini and mini.is_empty() { (mini, mini_start) = (copy level, at) }
 
     counted = games.filter(game => not is_mini or (mini.has(game.home) and mini.has(game.away)))
-    value = model_value(name, a, counted)
-    if value != model_value(name, b, counted) { return value > model_value(name, b, counted) }
-    level.retain(team => model_value(name, team, counted) == value)
+    values = league.team_ids().map(team => model_value(league.points, name, team, counted))
+    if values[a] != values[b] { return values[a] > values[b] }
+    level.retain(team => values[team] == values[a])
 
     at += 1
     if is_mini and (at == names.size or not names[at].starts_with("head")) {
-      if reapplies and level.size < mini.size { at = mini_start }
+      if league.reapply_head_to_head and level.size < mini.size { at = mini_start }
       mini.clear()
     }
   }
@@ -96,26 +112,40 @@ fn model_is_above(a: TeamId, b: TeamId, names: [Text], reapplies: Bool, games: [
   a < b
 }
 
-test "the order matches a slow model" (seed: u32, reapplies: Bool) {
-  var rng = random.new(seed)
-  for _ in 0..10 {
-    tiebreakers = rng.sample(Tiebreaker.all, rng.below(6))
-    var games = List<Result>()
-    for home in 0..5 {
-      for away in 0..5 {
-        if home != away and rng.chance(0.5) {
-          games.push(played(home, rng.below(2), rng.below(3), away))
-        }
+// Tries a season in which about half of the matches have been played.
+fn expect_model_order(team_count: u8, points: Points, reapplies: Bool, edit rng: random.Rng) {
+  tiebreakers = rng.sample(Tiebreaker.all, rng.below(6))
+  league = League { ..league_of(team_count), points, tiebreakers, reapply_head_to_head: reapplies }
+  var games = List<Result>()
+  for home in league.team_ids() {
+    for away in league.team_ids() {
+      if home != away and rng.chance(0.5) {
+        games.push(played(home, rng.below(2), rng.below(3), away))
       }
     }
-
-    league = League { ..league_of(5), tiebreakers, reapply_head_to_head: reapplies }
-    names: List<Text> = tiebreakers.map(tiebreaker => "{tiebreaker.name}")
-    by_points = standings.finishing_order(league, games, league.team_ids())
-    all_level = order_when_level(league, games)
-    for at in 1..5 {
-      expect model_is_above(by_points[at - 1], by_points[at], ["points"] + names, reapplies, games)
-      expect model_is_above(all_level[at - 1], all_level[at], names, reapplies, games)
-    }
   }
+
+  names: List<Text> = tiebreakers.map(tiebreaker => "{tiebreaker.name}")
+  by_points = standings.finishing_order(league, games, league.team_ids())
+  all_level = order_when_level(league, games)
+  for at in 1..league.teams.size {
+    expect model_is_above(by_points[at - 1], by_points[at], ["points"] + names, league, games)
+    expect model_is_above(all_level[at - 1], all_level[at], names, league, games)
+  }
+}
+
+test "the order matches a slow model" (seed: u32, reapplies: Bool) {
+  var rng = random.new(seed)
+  for _ in 0..10 { expect_model_order(5, Points {}, reapplies, edit rng) }
+}
+
+test "the order matches the model in a league of any size and points" (seed: u32, reapplies: Bool) {
+  var rng = random.new(seed)
+  points = Points {
+    win: u8(rng.between(2, 4)),
+    draw: u8(rng.between(1, 2)),
+    loss: u8(rng.below(2)),
+  }
+
+  expect_model_order(u8(rng.between(2, 20)), points, reapplies, edit rng)
 }

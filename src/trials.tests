@@ -21,6 +21,27 @@ test "a finished season has one table" {
   for at, team in [1, 2, 0] { expect tally.hits(team, Places.only(at + 1)) == 50 }
 }
 
+test "trials break ties by the league's own rules" {
+  // Teams 0, 1 and 2 end on 3 points. A mini table puts team 2 first and leaves the others level,
+  // but team 1 won their match.
+  var league = League {
+    ..league_of(3),
+    matches: [
+      finished(1, 1, 0, 0),
+      finished(0, 5, 0, 2),
+      finished(2, 1, 0, 1),
+      finished(2, 1, 0, 0),
+    ],
+    tiebreakers: [:head_to_head_points, :goal_difference],
+    reapply_head_to_head: each(false, true),
+  }
+
+  league.teams[2].points_adjustment = -3
+  tally = run(league, 50, 1).overall
+  order = if league.reapply_head_to_head { [2, 1, 0] } else { [2, 0, 1] }
+  for at, team in order { expect tally.hits(team, Places.only(at + 1)) == 50 }
+}
+
 test "teams that nothing separates share a place evenly" {
   league = League { ..league_of(2), matches: [finished(0, 1, 1, 1)] }
   expect 4800 < run(league, 10_000, 1).overall.hits(0, Places.only(1)) < 5200
