@@ -42,6 +42,11 @@ test "every part of a snapshot is read" {
   ]
 }
 
+test "each side's dismissals are its own" {
+  progress = Progress { minute: 92, added_minutes: 6, home_dismissed: 2, away_dismissed: 4 }
+  expect parse(sample.replace("[1, 0]", "[2, 4]")).matches[1].state == :live(progress)
+}
+
 test "teams have to be named once, and play someone else" {
   expect refusal(`"name": "Cedar"`, `"name": "ASH"`) == "teams[2].name: ASH is listed twice"
   expect refusal(`"name": "Cedar"`, `"name": " "`) == "teams[2].name: can't be blank"
@@ -49,6 +54,9 @@ test "teams have to be named once, and play someone else" {
     == "fixtures[0].away: Elm isn't one of the teams"
   expect refusal(`"away": "Birch"`, `"away": "Ash"`) == "results[0]: Ash can't play itself"
   expect parse(`{"teams": [], "tiebreakers": [], "zones": []}`) fails Invalid { path: "teams", .. }
+  expect parse(
+    `{"teams": [{"name": "Ash", "scoring_rate": 1}], "tiebreakers": [], "zones": []}`
+  ) fails Invalid { path: "teams", .. }
 }
 
 test "a team can't be in two live matches" {
@@ -59,6 +67,8 @@ test "a team can't be in two live matches" {
 test "a schedule is checked against matches_per_team" {
   expect refusal(`"zones"`, `"matches_per_team": 3, "zones"`)
     == "matches_per_team: is 3, but Cedar has 2 matches"
+  expect refusal(`"zones"`, `"matches_per_team": 2, "zones"`)
+    == "matches_per_team: is 2, but Ash has 3 matches"
   complete = sample.replace(`, {"home": "Birch", "away": "Ash"}]`, `], "matches_per_team": 2`)
   expect parse(complete).matches.size == 3
 }
@@ -77,6 +87,7 @@ test "a rate that can't be played is refused" {
   too_high = "teams[0].scoring_rate: is more than a goal a minute once it's adjusted"
   expect refusal("1.5", each("150", "1e308")) == too_high
   expect refusal("1.3", "130") == too_high
+  expect refusal(`"trailing": 1.3`, `"leading": 130`) == too_high
   expect refusal("1.5", "-1.5") == "teams[0].scoring_rate: can't be negative"
   expect refusal("1.3", "-1") == "factors.trailing: can't be negative"
 }

@@ -65,8 +65,20 @@ def check_season(rounds_played):
     return {chance["label"] for team in teams for chance in team["places"]}
 
 
+def check_one_core_gives_the_same_odds():
+    league = snapshot(20, 35)
+    on_every_core = team_odds(league)
+    cores = os.sched_getaffinity(0)
+    os.sched_setaffinity(0, {min(cores)})
+    on_one_core = team_odds(league)
+    os.sched_setaffinity(0, cores)
+    assert on_one_core == on_every_core, "the odds depend on the number of cores"
+
+
 if __name__ == "__main__":
     opening_day = check_season(0)
     assert "unlikely" in opening_day and not opening_day & {"certain", "eliminated"}
     assert "eliminated" in check_season(37)
     assert "certain" in check_season(38)
+    if hasattr(os, "sched_setaffinity"):
+        check_one_core_gives_the_same_odds()
