@@ -1,5 +1,5 @@
 // Works out which places a team can still finish in, from points alone.
-import ./league { League, Match, Places, Points, Result, TeamId }
+import ./league { League, Match, Outcome, Places, Points, Result, TeamId }
 import ./standings { total_points }
 
 // The fewest and the most points that a team can end with.
@@ -57,6 +57,55 @@ pub spec fn always_hold(league: League, bounds: [Places]) -> Bool {
         every at, team in order { bounds[team].first <= at + 1 <= bounds[team].last }
       }
     }
+  }
+}
+
+// The same, in each ending in which one match has this outcome, by any score.
+pub spec fn hold_after(league: League, match_at: Int, outcome: Outcome, bounds: [Places]) -> Bool {
+  bounds.size == league.teams.size and every results: [Result] {
+    every order: [TeamId] {
+      if standings.is_possible_table(league, results, order)
+          and standings.has_outcome(results, match_at, outcome) {
+        every at, team in order { bounds[team].first <= at + 1 <= bounds[team].last }
+      }
+    }
+  }
+}
+
+// Bounds that suppose one score hold for every other score with its outcome, since only the
+// outcome earns points.
+pub proof fn one_score_stands_for_all(
+  league: League,
+  supposed: League,
+  match_at: Int,
+  bounds: [Places],
+) {
+  require 0 <= match_at < league.matches.size, supposed.matches.size == league.matches.size
+  require identical(supposed, League { ..league, matches: supposed.matches })
+  require every at, game in league.matches { at == match_at or supposed.matches[at] == game }
+
+  spec game = supposed.matches[match_at]
+
+  require game.home == league.matches[match_at].home, game.away == league.matches[match_at].away
+  require always_hold(supposed, bounds)
+
+  claim hold_after(league, match_at, game.score.outcome(), bounds)
+
+  spec stand_in = Result { home: game.home, away: game.away, score: game.score }
+  prove every results: [Result] {
+    every order: [TeamId] {
+      if standings.is_possible_table(league, results, order)
+          and standings.has_outcome(results, match_at, game.score.outcome()) {
+        every at, team in order { bounds[team].first <= at + 1 <= bounds[team].last }
+      }
+    }
+  } by {
+    prove every team: Int {
+      total_points(supposed, results.with_item_at(match_at, stand_in), team)
+        == total_points(league, results, team)
+    }
+
+    prove standings.is_possible_table(supposed, results.with_item_at(match_at, stand_in), order)
   }
 }
 

@@ -25,12 +25,28 @@ test "no ending with a result breaks the bounds that suppose it" (seed: u32) {
   open_today = List
     .filled_by(league.matches.size, at => at)
     .filter(at => league.matches[at].state.is_open_today())
+  var runs = List<Places>()
+  for last in 1..=league.teams.size {
+    for first in 1..=last { runs.push(Places { first, last }) }
+  }
+
   for results in every_ending(league) {
     for lots in [league.team_ids(), league.team_ids().reversed()] {
       order = standings.finishing_order(league, results, lots)
       for number, match_at in open_today {
-        odds = forecast.today[number].odds_after(results[match_at].score.outcome())
-        for at, team in order { expect odds.chance(team, Places.only(at + 1)) != :eliminated }
+        today = forecast.today[number]
+        outcome = results[match_at].score.outcome()
+        for at, team in order {
+          for places in runs {
+            wrong: Chance = if places.first <= at + 1 <= places.last {
+              :eliminated
+            } else {
+              :certain
+            }
+
+            expect today.chance_after(outcome, team, places) != wrong
+          }
+        }
       }
     }
   }

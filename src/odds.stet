@@ -27,6 +27,13 @@ spec fn agrees_with_finish(label: Chance, places: Places, place: Int) -> Bool {
   }
 }
 
+// Whether a team's label for these places is still true if the season ends in this order.
+pub spec fn survives(label: Chance, team: TeamId, places: Places, order: [TeamId]) -> Bool {
+  every at, finisher in order {
+    if finisher == team { agrees_with_finish(label, places, at + 1) }
+  }
+}
+
 pub fn Odds.chance(self, team: TeamId, places: Places) -> Chance {
   spec best = @possible_places[team].first
   spec worst = @possible_places[team].last
@@ -41,9 +48,7 @@ pub fn Odds.chance(self, team: TeamId, places: Places) -> Chance {
   claim every results: [Result] {
     every order: [TeamId] {
       if standings.is_possible_table(@league, results, order) {
-        every at, finisher in order {
-          if finisher == team { agrees_with_finish(result, places, at + 1) }
-        }
+        survives(result, team, places, order)
       }
     }
   }

@@ -16,7 +16,9 @@ const least_evidence = 20.0
 pub data Stake { today: read TodayMatch, team: TeamId, zone: Zone, swing: F64 }
 
 pub fn Stake.chance_after(self, outcome: Outcome) -> Chance {
-  @today.odds_after(outcome).chance(@team, @zone.places)
+  claim @today.is_safe_after(outcome, result, @team, @zone.places)
+
+  @today.chance_after(outcome, @team, @zone.places)
 }
 
 // Returns the matches that matter most, first those that move the team's chance of one of the

@@ -1,5 +1,5 @@
 // Adds results up into a table, and puts its teams in order.
-import ./league { League, Measure, Points, Result, TeamId }
+import ./league { League, Measure, Outcome, Points, Result, TeamId }
 import ./tiebreaks
 
 pub data Row {
@@ -102,6 +102,11 @@ pub spec fn is_possible_table(league: League, results: [Result], order: [TeamId]
   league.can_end_as(results)
     and fills_each_place_once(order, league.teams.size)
     and is_in_points_order(league, results, order)
+}
+
+// Whether the match at this position in the results ended with this outcome.
+pub spec fn has_outcome(results: [Result], match_at: Int, outcome: Outcome) -> Bool {
+  0 <= match_at < results.size and results[match_at].score.outcome() == outcome
 }
 
 // Returns the teams from first place to last. `lots` lists every team, and decides the order of
