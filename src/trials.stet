@@ -1,17 +1,14 @@
 // Plays out the rest of a season many times, and counts where the teams finish.
 import parallel
 import random
-import ./league { League, Outcome, Result, TeamId }
+import ./league { League, Outcome, Result }
 import ./play { Rest }
 import ./standings
-import ./tally { Tally }
+import ./tally { Tally, Trial }
 
 // The cores play this many trials between them, which are then counted. Giving each core its own
 // counts would take far more memory in a large league.
 const batch_size = 512
-
-// One way that the season could end: a result for each match, and the teams from first to last.
-data Trial { results: List<Result>, order: List<TeamId> }
 
 spec fn leaves_finished_alone(league: League, rests: [Rest]) -> Bool {
   rests.size == league.matches.size
@@ -61,10 +58,12 @@ fn Counts.new(league: League) -> Counts {
 }
 
 fn Counts.record(edit self, trial: Trial) {
-  @overall.record(trial.order)
+  proved require standings.fills_each_place_once(trial.order, trial.order.size)
+
+  @overall.record(trial)
   for edit split in @today {
     outcome = trial.results[split.match_at].score.outcome()
-    split.by_outcome[Int(outcome)].record(trial.order)
+    split.by_outcome[Int(outcome)].record(trial)
   }
 }
 

@@ -47,10 +47,24 @@ test "teams that nothing separates share a place evenly" {
   expect 4800 < run(league, 10_000, 1).overall.hits(0, Places.only(1)) < 5200
 }
 
+// Lists every count of a three-team league, since a Tally's proof-only field leaves it without
+// `==`.
+fn figures(counts: Counts) -> List<Int> {
+  var all: List<Int> = counts.today.map(split => split.match_at)
+  for tally in [counts.overall] + counts.today.flat_map(split => split.by_outcome) {
+    all.push(tally.trials)
+    for team in 0..3 {
+      for place in 1..=3 { all.push(tally.hits(team, Places.only(place))) }
+    }
+  }
+
+  all
+}
+
 test "a seed repeats its trials, and another seed doesn't" {
   league = League { ..league_of(3), matches: [live(0, 1, 0, 1, 20), fixture(1, 2)] }
-  expect run(league, 500, 1) == run(league, 500, 1)
-  expect run(league, 500, 1) != run(league, 500, 2)
+  expect figures(run(league, 500, 1)) == figures(run(league, 500, 1))
+  expect figures(run(league, 500, 1)) != figures(run(league, 500, 2))
 }
 
 test "the clock of a match that can't affect a team leaves its odds alone" {
@@ -67,5 +81,5 @@ test "each trial is played once, however the batches fall" {
   rests = league.matches.map(game => play.rest_of(league, game))
   var one_by_one = Counts.new(league)
   for number in 0..count { one_by_one.record(play_trial(league, rests, 9, number)) }
-  expect run(league, count, 9) == one_by_one
+  expect figures(run(league, count, 9)) == figures(one_by_one)
 }
