@@ -42,10 +42,24 @@ fn play_trial(league: League, rests: [Rest], seed: Int, number: Int) -> Trial {
 // The trials, divided by how one match ended. `by_outcome` is in the order of `Outcome.all`.
 pub data Split { match_at: Size, by_outcome: List<Tally> }
 
+pub spec fn with_outcome(trials: [Trial], match_at: Int, outcome: Outcome) -> [Trial] {
+  trials.filter(trial => standings.has_outcome(trial.results, match_at, outcome))
+}
+
+// Each outcome's tally counts just the trials that had that outcome.
+pub spec fn Split.divides(self, trials: [Trial]) -> Bool {
+  @by_outcome.size == Outcome.all.size and every outcome: Outcome {
+    @by_outcome[Int(outcome)].counted == with_outcome(trials, @match_at, outcome)
+  }
+}
+
 // `today` has each match that's live or starts later today.
-pub data Counts { overall: Tally, today: List<Split> }
+pub type Counts { pub readonly overall: Tally, pub readonly today: List<Split> }
+  claim every split in @today { split.divides(@overall.counted) }
 
 fn Counts.new(league: League) -> Counts {
+  claim result.overall.counted.is_empty()
+
   overall = Tally.new(league.teams.size)
   var today = List<Split>()
   for match_at, game in league.matches {
@@ -59,6 +73,7 @@ fn Counts.new(league: League) -> Counts {
 
 fn Counts.record(edit self, trial: Trial) {
   proved require standings.fills_each_place_once(trial.order, trial.order.size)
+  claim @overall.counted == old @overall.counted + [trial]
 
   @overall.record(trial)
   for edit split in @today {
@@ -67,15 +82,47 @@ fn Counts.record(edit self, trial: Trial) {
   }
 }
 
+fn rests_of(league: League) -> List<Rest> {
+  claim leaves_finished_alone(league, result)
+
+  league.matches.map(game => play.rest_of(league, game))
+}
+
+pub spec fn are_possible(league: League, trials: [Trial]) -> Bool {
+  every trial in trials {
+    standings.is_possible_table(league, trial.results, trial.order)
+  }
+}
+
 pub fn run(league: League, count: Int, seed: Int) -> Counts {
-  rests = league.matches.map(game => play.rest_of(league, game))
+  require count >= 0
+  claim result.overall.trials == count
+  claim are_possible(league, result.overall.counted)
+
+  // What's counted is the trials that were played, each of them once.
+  claim every number, trial in result.overall.counted {
+    trial == play_trial(league, rests_of(league), seed, number)
+  }
+
+  rests = rests_of(league)
   var counts = Counts.new(league)
   for start in 0..count by batch_size {
+    invariant counts.overall.trials == min(start, count)
+    invariant are_possible(league, counts.overall.counted)
+    invariant every number, trial in counts.overall.counted {
+      trial == play_trial(league, rests, seed, number)
+    }
+
     batch = parallel.filled_by(min(batch_size, count - start), offset => {
       play_trial(league, rests, seed, start + offset)
     })
 
-    for trial in batch { counts.record(trial) }
+    spec earlier = counts.overall.counted
+    for at, trial in batch {
+      invariant counts.overall.counted == earlier + batch[..at]
+
+      counts.record(trial)
+    }
   }
 
   counts
