@@ -22,6 +22,8 @@ pub fn Chance.text(self) -> Text {
   claim (result == "certain") == (self is :certain)
   claim (result == "eliminated") == (self is :eliminated)
   claim (result == "unlikely") == (self is :estimated(estimate) and estimate.hits == 0)
+  claim (result == "likely") == (self is :estimated(estimate) and estimate.hits == estimate.trials)
+  claim (result == "no trials") == (self is :untried)
 
   match self {
     :certain => "certain"

@@ -1,30 +1,40 @@
 // The odds as they stand, and as they would be after each result that's still open today.
+part wording
+
 import ./bounds
 import ./chance { Chance, Estimate }
 import ./league { League, Match, Outcome, Places, Result, TeamId }
 import ./odds { Odds }
 import ./standings
+import ./tally { Trial }
 import ./trials { Split }
 
 pub type TrialCount = Int where it >= 1
 
-// `league` is the league as it stands, before any outcome is supposed.
+// `league` and `played` are the league and its trials, before any outcome is supposed.
 pub type TodayMatch {
   pub readonly league: ProofOnly<League>,
+  pub readonly played: ProofOnly<List<Trial>>,
   pub readonly match_at: Size,
   pub readonly game: Match,
   by_outcome: List<Odds>,
 }
   claim @match_at < @league.matches.size and @game == @league.matches[@match_at]
+  claim trials.are_possible(@league, @played)
   claim @by_outcome.size == Outcome.all.size and every outcome: Outcome {
     bounds.hold_after(@league, @match_at, outcome, @by_outcome[Int(outcome)].possible_places)
+      and @by_outcome[Int(outcome)].tally.counted
+        == trials.with_outcome(@played, @match_at, outcome)
   }
 
-fn TodayMatch.new(league: League, split: Split) -> TodayMatch {
-  claim identical(result.league, league) and result.match_at == split.match_at
+fn TodayMatch.new(league: League, played: ProofOnly<List<Trial>>, split: Split) -> TodayMatch {
+  proved require trials.are_possible(league, played) and split.divides(played)
+  claim identical(result.league, league) and result.played == played
+  claim result.match_at == split.match_at
 
   TodayMatch {
     league: proof_only(league),
+    played,
     match_at: split.match_at,
     game: league.matches[split.match_at],
     by_outcome: Outcome.all.map(outcome => odds_supposing(league, split, outcome)),
@@ -33,6 +43,7 @@ fn TodayMatch.new(league: League, split: Split) -> TodayMatch {
 
 fn odds_supposing(league: League, split: Split, outcome: Outcome) -> Odds {
   claim bounds.hold_after(league, split.match_at, outcome, result.possible_places)
+  claim identical(result.tally, split.by_outcome[Int(outcome)])
 
   var supposed = league
   supposed.matches[split.match_at].finish_with(outcome)
@@ -42,6 +53,11 @@ fn odds_supposing(league: League, split: Split, outcome: Outcome) -> Odds {
 }
 
 pub fn TodayMatch.odds_after(self, outcome: Outcome) -> read Odds { @by_outcome[Int(outcome)] }
+
+// The trials in which the match had this outcome.
+pub spec fn TodayMatch.played_with(self, outcome: Outcome) -> [Trial] {
+  trials.with_outcome(@played, @match_at, outcome)
+}
 
 // No ending in which the match has this outcome, by any score, can make the label false.
 pub spec fn TodayMatch.is_safe_after(
@@ -63,26 +79,44 @@ pub spec fn TodayMatch.is_safe_after(
 
 pub fn TodayMatch.chance_after(self, outcome: Outcome, team: TeamId, places: Places) -> Chance {
   claim @is_safe_after(outcome, result, team, places)
+  claim odds.reports(result, @played_with(outcome), team, places)
 
   @odds_after(outcome).chance(team, places)
 }
 
 pub fn TodayMatch.chance_of(self, outcome: Outcome) -> Estimate {
+  claim result.hits == @played_with(outcome).size
+  claim result.trials == @played.size
+
+  proof outcomes_add_up(@played, @match_at)
   Estimate {
     hits: @odds_after(outcome).tally.trials,
     trials: @by_outcome.sum(odds => odds.tally.trials),
   }
 }
 
+proof fn outcomes_add_up(played: [Trial], match_at: Size) {
+  require every trial in played { match_at < trial.results.size }
+  claim played.size
+    == trials.with_outcome(played, match_at, :home_win).size
+      + trials.with_outcome(played, match_at, :draw).size
+      + trials.with_outcome(played, match_at, :away_win).size
+}
+
 pub type Forecast { pub readonly odds: Odds, pub readonly today: List<TodayMatch> }
-  claim every today in @today { identical(today.league, @odds.league) }
+  claim @odds.tally.trials > 0 and trials.are_possible(@odds.league, @odds.tally.counted)
+  claim every today in @today {
+    identical(today.league, @odds.league) and today.played == @odds.tally.counted
+  }
 
 pub fn Forecast.new(league: League, trial_count: TrialCount, seed: Int) -> Forecast {
   claim identical(result.odds.league, league)
+  claim result.odds.tally.trials == trial_count
+  claim result.odds.tally.counted == trials.run(league, trial_count, seed).overall.counted
 
   counts = trials.run(league, trial_count, seed)
   Forecast {
     odds: Odds.new(league, counts.overall),
-    today: counts.today.map(split => TodayMatch.new(league, split)),
+    today: counts.today.map(split => TodayMatch.new(league, counts.overall.counted, split)),
   }
 }

@@ -8,6 +8,8 @@ pub data Score { home: Size = 0, away: Size = 0 }
 pub type Outcome = home_win | draw | away_win
 
 pub fn Score.outcome(self) -> Outcome {
+  claim (result is :home_win) == (@home > @away) and (result is :away_win) == (@away > @home)
+
   if @home > @away { :home_win } else if @home == @away { :draw } else { :away_win }
 }
 

@@ -3,7 +3,7 @@ import ./bounds
 import ./chance { Chance, Estimate }
 import ./league { League, Places, Result, TeamId }
 import ./standings
-import ./tally { Tally }
+import ./tally { Tally, Trial }
 
 pub type Odds {
   pub readonly league: League,
@@ -13,7 +13,7 @@ pub type Odds {
   claim bounds.always_hold(@league, @possible_places)
 
 pub fn Odds.new(take league: League, take tally: Tally) -> Odds {
-  claim identical(result.league, old league)
+  claim identical(result.league, old league) and identical(result.tally, old tally)
 
   possible_places = bounds.possible_places(league)
   Odds { league, tally, possible_places }
@@ -34,6 +34,18 @@ pub spec fn survives(label: Chance, team: TeamId, places: Places, order: [TeamId
   }
 }
 
+// Whether a chance that the bounds leave open is the share of these trials that had the finish.
+pub spec fn reports(chance: Chance, trials: [Trial], team: TeamId, places: Places) -> Bool {
+  match chance {
+    :certain | :eliminated => true
+    :untried => trials.is_empty()
+    :estimated(estimate) => {
+      estimate.trials == trials.size
+        and estimate.hits == trials.count(trial => trial.has_finish(team, places))
+    }
+  }
+}
+
 pub fn Odds.chance(self, team: TeamId, places: Places) -> Chance {
   spec best = @possible_places[team].first
   spec worst = @possible_places[team].last
@@ -43,6 +55,8 @@ pub fn Odds.chance(self, team: TeamId, places: Places) -> Chance {
   claim if result is :estimated(estimate) {
     estimate.hits == @tally.hits(team, places) and estimate.trials == @tally.trials
   }
+
+  claim reports(result, @tally.counted, team, places)
 
   // No later result, and no way of breaking a tie, can make either label false.
   claim every results: [Result] {

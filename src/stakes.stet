@@ -2,6 +2,7 @@
 import ./chance { Chance, Estimate }
 import ./forecast { Forecast, TodayMatch }
 import ./league { Outcome, Places, TeamId, Zone }
+import ./odds
 
 const stakes_per_team = 3
 
@@ -17,6 +18,7 @@ pub data Stake { today: read TodayMatch, team: TeamId, zone: Zone, swing: F64 }
 
 pub fn Stake.chance_after(self, outcome: Outcome) -> Chance {
   claim @today.is_safe_after(outcome, result, @team, @zone.places)
+  claim odds.reports(result, @today.played_with(outcome), @team, @zone.places)
 
   @today.chance_after(outcome, @team, @zone.places)
 }

@@ -72,7 +72,7 @@ pub fn Tally.record(edit self, trial: Trial) {
   }
 }
 
-proof fn each_team_once(order: [TeamId]) {
+pub proof fn each_team_once(order: [TeamId]) {
   require fills_each_place_once(order, order.size)
   claim every team in order { team < order.size }
   claim every team in 0..order.size { order.has(team) }
