@@ -67,7 +67,7 @@ fn team_entry(forecast: Forecast, team: TeamId) -> TeamEntry {
   }
 }
 
-pub fn text(forecast: Forecast) -> Text {
+pub fn text(forecast: Forecast) -> Text uses nothing {
   league = forecast.odds.league
   feed = Feed {
     trials: forecast.odds.tally.trials,

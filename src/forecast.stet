@@ -109,7 +109,7 @@ pub type Forecast { pub readonly odds: Odds, pub readonly today: List<TodayMatch
     identical(today.league, @odds.league) and today.played == @odds.tally.counted
   }
 
-pub fn Forecast.new(league: League, trial_count: TrialCount, seed: Int) -> Forecast {
+pub fn Forecast.new(league: League, trial_count: TrialCount, seed: Int) -> Forecast uses nothing {
   claim identical(result.odds.league, league)
   claim result.odds.tally.trials == trial_count
   claim result.odds.tally.counted == trials.run(league, trial_count, seed).overall.counted

@@ -15,7 +15,7 @@ const legend = """
   Swing: how many percentage points the result will move the chance, on average.
   """
 
-pub fn text(forecast: Forecast) -> Text {
+pub fn text(forecast: Forecast) -> Text uses nothing {
   odds = forecast.odds
   league = odds.league
   order = standings.finishing_order(league, league.results_so_far(), league.team_ids())

@@ -38,7 +38,7 @@ data LiveEntry {
   dismissed: (Dismissed, Dismissed) = (0, 0),
 }
 
-pub fn parse(source: [u8]) -> League {
+pub fn parse(source: [u8]) -> League uses nothing {
   snapshot = json.decode_strict<Snapshot>(source, accepts_non_finite: false) catch e {
     fail Invalid { path: e.path, reason: "{e.reason}" }
   }
