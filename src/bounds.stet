@@ -105,6 +105,7 @@ pub proof fn one_score_stands_for_all(
         == total_points(league, results, team)
     }
 
+    // So the same order could end the supposed league, where the bounds are known to hold.
     prove standings.is_possible_table(supposed, results.with_item_at(match_at, stand_in), order)
   }
 }

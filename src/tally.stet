@@ -22,6 +22,7 @@ pub type Tally {
     row.size == @finishes.size and is_row_of(@counted, team, row)
   }
 
+// Whether each run of places in a team's row adds up to the trials in which it finished there.
 spec fn is_row_of(trials: [Trial], team: Int, row: [Size]) -> Bool {
   every places: Places {
     if 1 <= places.first <= places.last + 1 and places.last <= row.size {
@@ -52,16 +53,9 @@ pub fn Tally.record(edit self, trial: Trial) {
   spec earlier = @counted
   @trials += 1
   @counted = proof_only(@counted + [trial])
-  proof each_team_once(trial.order)
   for at, team in trial.order {
-    invariant @finishes.size == before.size
     invariant every place, id in trial.order {
-      @finishes[id]
-        == if place < at {
-          before[id].with_item_at(place, before[id][place] + 1)
-        } else {
-          before[id]
-        }
+      @finishes[id] == before[id].with_item_at(place, before[id][place] + Int(place < at))
     }
 
     @finishes[team][at] += 1
@@ -72,17 +66,7 @@ pub fn Tally.record(edit self, trial: Trial) {
   }
 }
 
-pub proof fn each_team_once(order: [TeamId]) {
-  require fills_each_place_once(order, order.size)
-  claim every team in order { team < order.size }
-  claim every team in 0..order.size { order.has(team) }
-  claim every lower in 0..order.size {
-    every higher in 0..lower { order[higher] != order[lower] }
-  }
-
-  permutation_distinct(order, range_list(0, order.size), team => team)
-}
-
+// Counting one more trial, in which the team's place is `at`, keeps its row right.
 proof fn one_more(earlier: [Trial], trial: Trial, at: Int, before: [Size], after: [Size]) {
   require 0 <= at < trial.order.size, before.size == trial.order.size, after.size == before.size
   require every other, team in trial.order { other == at or team != trial.order[at] }

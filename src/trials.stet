@@ -117,12 +117,7 @@ pub fn run(league: League, count: Int, seed: Int) -> Counts {
       play_trial(league, rests, seed, start + offset)
     })
 
-    spec earlier = counts.overall.counted
-    for at, trial in batch {
-      invariant counts.overall.counted == earlier + batch[..at]
-
-      counts.record(trial)
-    }
+    for trial in batch { counts.record(trial) }
   }
 
   counts

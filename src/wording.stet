@@ -67,7 +67,10 @@ proof fn is_worded_fairly(
 
   claim if chance.text() returns word { is_fair_word(word, played, team, places) }
 
-  prove every trial in played { trial.order.has(team) } by { tally.each_team_once(trial.order) }
+  prove every trial in played { trial.order.has(team) } by { has_every_team(trial.order) }
+}
 
-  count_range(played, trial => trial.has_finish(team, places))
+proof fn has_every_team(order: [TeamId]) {
+  require standings.fills_each_place_once(order, order.size)
+  claim every team in 0..order.size { order.has(team) }
 }
