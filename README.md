@@ -53,12 +53,18 @@ It's a JSON object, like [examples/last-day.json](examples/last-day.json). The f
 - Every trial fills each place exactly once, and a team with more points always finishes higher.
 - No trial takes away a goal that's been scored, or changes a finished match.
 - A chance is certain or eliminated only when the points bounds say so. No way of finishing the listed matches, or of breaking ties, can make that label false.
-- A chance that's estimated from trials is never worded as certain or eliminated, and it's worded as unlikely just when its count of trials is zero. The counting is only tested.
+- Under "If home win" and the like, no ending in which the match has that result, by any score, can make certain or eliminated false.
+- As many trials are played as were asked for, and each is counted once. The counts behind a team's chance are those of the trials in which it finished there. After a result, they come from just the trials that had that result, and the result's own chance is their share of all the trials.
+- A finish is worded as unlikely or eliminated just when no trial had it, and as likely or certain just when every trial had it. The same goes after a result, of the trials that had that result. "No trials" is said only if none did.
+
+The proofs start from the league that was read, and stop at each chance and its word. They're about runs that finish, and don't rule out a crash. The compiler also checks that nothing between reading the input and writing the output can use the clock, a file or unseeded random numbers.
 
 ## What's only tested
 
-- Reading the snapshot, and putting each chance in the right cell of the tables or the JSON.
-- The tiebreakers and mini tables, against a slow model.
-- The scoring rates and their adjustments, against exactly computed chances.
-- That the bounds are as tight as comparing two teams at a time allows, and that the labels under "If home win" and the like hold in every ending with that result. Both are tried on every ending of small leagues.
-- Which matches matter most, the rounding of percentages, and that a seed repeats its odds.
+- Reading the snapshot, and refusing a wrong one.
+- Putting each chance in the right cell of the tables or the JSON, which is checked cell by cell on generated leagues, and turning its counts into a percentage or a `probability`.
+- The tiebreakers and mini tables, against a slow model, with up to 20 teams.
+- That trials have the right odds. Each factor in a scoring rate is checked, and single matches and a small season are compared with exactly computed chances.
+- That the bounds are as tight as comparing two teams at a time allows, on every ending of small leagues.
+- Which matches count as today's. Which of them matter most, for which zone and by what swing, against a slow model.
+- That a seed repeats its odds, on one core or several.
