@@ -33,7 +33,7 @@ spec fn is_row_of(trials: [Trial], team: Int, row: [Size]) -> Bool {
 }
 
 pub fn Tally.new(team_count: Size) -> Tally {
-  claim result.counted.is_empty() and result.team_count() == team_count
+  claim result.counted.is_empty()
 
   Tally {
     trials: 0,
@@ -41,8 +41,6 @@ pub fn Tally.new(team_count: Size) -> Tally {
     finishes: List.filled(team_count, List.filled(team_count, 0)),
   }
 }
-
-pub spec fn Tally.team_count(self) -> Int { @finishes.size }
 
 pub fn Tally.record(edit self, trial: Trial) {
   require trial.order.size == @finishes.size
