@@ -1,5 +1,5 @@
 import ./league { League, Match }
-import ./samples { league_of, live, random_league }
+import ./samples { finished, league_of, live, random_league }
 
 // Returns the home team and the zone of each match that matters to `team`.
 fn matters_to(team: TeamId, points: [i32], take matches: List<Match>) -> List<(TeamId, Text)> {
@@ -37,6 +37,20 @@ test "a rival's match matters, and one far below doesn't" {
 test "a match that's all but over matters less than a close one" {
   matches = [live(0, 2, 0, 2, 70), live(1, 0, 0, 3, 40)]
   expect matters_to(0, [30, 31, 1, 0], matches) == [(1, "Title"), (0, "Title")]
+}
+
+test "a match that's as good as won matters while its goals can decide the title" {
+  // Team 0 will draw level on points with team 1, and needs one more goal to pass it.
+  league = League {
+    ..league_of(3),
+    matches: [finished(1, 6, 1, 2), live(0, 5, 0, 2, 70)],
+    tiebreakers: [:goal_difference, :goals_for],
+    zones: [Zone { name: "Title", places: Places.only(1) }],
+  }
+
+  listed = biggest(Forecast.new(league, 2000, 1), each(0, 1))
+  expect listed.map(stake => stake.zone.name) == ["Title"]
+  expect listed[0].swing > 0.3
 }
 
 test "a team with no zone at stake is told what moves its place" {
