@@ -1,4 +1,5 @@
-import ./league { League, Match }
+import random
+import ./league { League, Match, Tiebreaker }
 import ./samples { finished, league_of, live, random_league }
 
 // Returns the home team and the zone of each match that matters to `team`.
@@ -141,5 +142,53 @@ test "the matches that matter agree with a slow model" (seed: u32, has_zones: Bo
         expect stake.chance_after(outcome) == stake.today.odds_after(outcome).chance(team, places)
       }
     }
+  }
+}
+
+// Four teams that are close on points and goals, an outsider, and one match left to finish. Lots
+// never decide a place, since the last tiebreaker is away wins, where no team can catch another.
+fn league_with_one_match_left(seed: u32) -> League {
+  var rng = random.new(seed)
+  var league = league_of(5)
+  outsider = 4
+  others = Tiebreaker.all.filter(tiebreaker => tiebreaker != :away_wins)
+  league.tiebreakers = rng.sample(others, rng.between(1, 3)) + [:away_wins]
+  for team in 0..outsider {
+    away_wins = 2 * team
+    for _ in 0..away_wins { league.matches.push(finished(outsider, 0, 1, team)) }
+    league.matches.push(finished(team, 10 - away_wins + rng.below(5), rng.below(3), outsider))
+    league.teams[team].points_adjustment = i32(3 * (rng.below(2) - away_wins))
+  }
+
+  league.teams[outsider].points_adjustment = -10
+  home = rng.below(outsider)
+  away = (home + rng.between(1, outsider)) % league.teams.size
+  league.matches.push(
+    if rng.chance(0.8) {
+      live(home, rng.below(5), rng.below(5), away, u8(rng.below(95)))
+    } else {
+      Match { home, away, state: :later_today }
+    }
+  )
+
+  league
+}
+
+// This doesn't ask how a swing is worked out. The last match takes a chance of p to 1 or to 0,
+// whichever tiebreaker does it, and so moves it by 2p(1 - p) on average.
+test "the season's last match gets the credit for all that's still open" (seed: u32) {
+  league = league_with_one_match_left(seed)
+  forecast = Forecast.new(league, 2000, seed)
+  tally = forecast.odds.tally
+  for team in league.team_ids() {
+    var still_open = 0.0
+    for last in 1..=league.teams.size {
+      chance = F64(tally.hits(team, Places { first: 1, last })) / F64(tally.trials)
+      still_open = max(still_open, 2.0 * chance * (1.0 - chance))
+    }
+
+    // In this many trials, up to three points of a swing can pass for sampling noise.
+    swing_shown = biggest(forecast, team).sum(stake => stake.swing)
+    expect still_open - 0.03 < swing_shown < still_open + 1e-12
   }
 }
