@@ -2,7 +2,7 @@
 
 ## Open questions about the spec
 - **Should a finished season that a tiebreaker decides say "certain"?** The spec allows the label only when points bounds prove it, so teams that end level on points are "likely" and "unlikely", even with nothing left to play.
-- **What does "matter most" mean?** Here it's how far a match's result is expected to move a team's chances. A match that's all but over matters little, however big it was at kick-off.
+- **What does "matter most" mean?** Here it's how far a match's final score is expected to move a team's chances. A match that's all but over matters little, however big it was at kick-off.
 - **How much do the score and a dismissal change a scoring rate?** The spec gives no numbers. The defaults are round figures that weren't fitted to any data, and a snapshot can replace them.
 
 ## Rules that must always hold
@@ -21,6 +21,7 @@
 - Head-to-head tiebreakers that are listed in a row share one mini table. Points adjustments don't count in it.
 - Teams that no tiebreaker separates draw lots in each trial. In the table as it stands, they keep the snapshot's order.
 - Up to three matches are listed for a team: first those that move its chance of a zone, and then those that only move its chance of a "Top N" finish, each group by swing. A swing under 0.1 points, or one that sampling noise could explain, is left out, so more trials can reveal more matches.
+- A swing counts only who wins, unless the trials show, beyond sampling noise, that the goals matter too.
 - A chance after a result that no trial had is shown as "no trials", unless the bounds settle it.
 - A percentage is never rounded to 0 or 100. It's shown as "<0.1%" or ">99.9%".
 - Team names are matched without regard to case. A snapshot is refused if it has an unknown field, a team in two live matches, or more than four players dismissed from one side.

@@ -25,7 +25,7 @@ The first run begins:
       Ashford 1-1 Dunmere   Title   40.6   eliminated    81.1%        96.6%
       Brookley 1-0 Carwick  Title   15.5        57.3%     7.1%   eliminated
 
-**Certain** and **eliminated** mean that points bounds prove it. **Likely** and **unlikely** mean only that it happened in every trial, or in none. **Swing** is how many percentage points the match's result will move the chance, on average.
+**Certain** and **eliminated** mean that points bounds prove it. **Likely** and **unlikely** mean only that it happened in every trial, or in none. **Swing** is how many percentage points the match's final score will move the chance, on average. So a match that's as good as won still matters while its goals can decide a tiebreaker.
 
 With `--json`, teams are in the snapshot's order and `swing` is a fraction. Each chance has a `label`, as above, and a `probability` only if the label is a percentage.
 
@@ -66,5 +66,5 @@ The proofs start from the league that was read, and stop at each chance and its 
 - The tiebreakers and mini tables, against a slow model, with up to 20 teams.
 - That trials have the right odds. Each factor in a scoring rate is checked, and single matches and a small season are compared with exactly computed chances.
 - That the bounds are as tight as comparing two teams at a time allows, on every ending of small leagues.
-- Which matches count as today's. Which of them matter most, for which zone and by what swing, against a slow model.
+- Which matches count as today's. Which of them matter most, for which zone and by what swing, against a slow model, and against the known swing of a season's last match.
 - That a seed repeats its odds, on one core or several.

@@ -6,17 +6,19 @@ import ./chance { Chance, Estimate }
 import ./league { League, Match, Outcome, Places, Result, TeamId }
 import ./odds { Odds }
 import ./standings
-import ./tally { Trial }
+import ./tally { Tally, Trial }
 import ./trials { Split }
 
 pub type TrialCount = Int where it >= 1
 
-// `league` and `played` are the league and its trials, before any outcome is supposed.
+// `league` and `played` are the league and its trials, before any outcome is supposed. `by_score`
+// has a tally for each final score that a trial had.
 pub type TodayMatch {
   pub readonly league: ProofOnly<League>,
   pub readonly played: ProofOnly<List<Trial>>,
   pub readonly match_at: Size,
   pub readonly game: Match,
+  pub readonly by_score: List<Tally>,
   by_outcome: List<Odds>,
 }
   claim @match_at < @league.matches.size and @game == @league.matches[@match_at]
@@ -37,6 +39,7 @@ fn TodayMatch.new(league: League, played: ProofOnly<List<Trial>>, split: Split) 
     played,
     match_at: split.match_at,
     game: league.matches[split.match_at],
+    by_score: split.by_score.values(),
     by_outcome: Outcome.all.map(outcome => odds_supposing(league, split, outcome)),
   }
 }

@@ -12,7 +12,7 @@ const places_per_line = 5
 const legend = """
   certain, eliminated: points bounds prove it.
   likely, unlikely: it happened in every trial or in none, but the bounds don't prove it.
-  Swing: how many percentage points the result will move the chance, on average.
+  Swing: how many percentage points the final score will move the chance, on average.
   """
 
 pub fn text(forecast: Forecast) -> Text uses nothing {

@@ -3,6 +3,7 @@ import ./chance { Chance, Estimate }
 import ./forecast { Forecast, TodayMatch }
 import ./league { Outcome, Places, TeamId, Zone }
 import ./odds
+import ./tally { Tally }
 
 const stakes_per_team = 3
 
@@ -12,7 +13,11 @@ const least_swing = 0.001
 // A match that makes no difference reaches this G statistic by luck about once in 20,000 tests.
 const least_evidence = 20.0
 
-// What a match puts at stake. `swing` is how far its result will move the team's chance of
+// Luck adds about 1 to a G statistic for each further part that the trials are divided into. Asking
+// for twice that keeps a false alarm about as rare, however many scores a match can end with.
+const evidence_per_part = 2.0
+
+// What a match puts at stake. `swing` is how far its final score will move the team's chance of
 // finishing in the zone, on average.
 pub data Stake { today: read TodayMatch, team: TeamId, zone: Zone, swing: F64 }
 
@@ -52,7 +57,7 @@ fn biggest_in(today: TodayMatch, team: TeamId, zones: [Zone]) -> Stake? {
 
   var stakes = List<Stake>()
   for zone in zones {
-    estimates = estimates_by_outcome(today, team, zone.places)
+    estimates = estimates_by_ending(today, team, zone.places)
     if is_measurable(estimates) {
       stakes.push(Stake { today, team, zone, swing: swing(estimates) })
     }
@@ -61,16 +66,21 @@ fn biggest_in(today: TodayMatch, team: TeamId, zones: [Zone]) -> Stake? {
   stakes.max_by(stake => stake.swing)
 }
 
-// Leaves out any outcome that no trial had.
-fn estimates_by_outcome(today: TodayMatch, team: TeamId, places: Places) -> List<Estimate> {
-  Outcome.all.filter_map(outcome => {
-    tally = today.odds_after(outcome).tally
-    if tally.trials == 0 {
-      none
-    } else {
-      some(Estimate { hits: tally.hits(team, places), trials: tally.trials })
-    }
-  })
+// Returns the team's chance after each way that the match ended. Goals can decide a tiebreaker, so
+// that's each final score where the trials show that they count. Elsewhere it's each outcome, since
+// so many small parts would only add noise.
+fn estimates_by_ending(today: TodayMatch, team: TeamId, places: Places) -> List<Estimate> {
+  by_outcome =
+    Outcome.all.filter_map(outcome => estimate_from(today.odds_after(outcome).tally, team, places))
+  by_score = today.by_score.filter_map(tally => estimate_from(tally, team, places))
+  needed = least_evidence + evidence_per_part * F64(by_score.size - by_outcome.size)
+  if evidence(by_score) - evidence(by_outcome) >= needed { by_score } else { by_outcome }
+}
+
+// Returns none for an ending that no trial had.
+fn estimate_from(tally: Tally, team: TeamId, places: Places) -> Estimate? {
+  if tally.trials == 0 { return none }
+  Estimate { hits: tally.hits(team, places), trials: tally.trials }
 }
 
 fn is_measurable(parts: [Estimate]) -> Bool {

@@ -54,6 +54,14 @@ test "a match that's as good as won matters while its goals can decide the title
   expect listed[0].swing > 0.3
 }
 
+test "the many scores of a match that can't affect a team don't pass for a swing" {
+  var league = League { ..league_of(4), matches: [finished(0, 0, 0, 1), live(2, 0, 0, 3, 0)] }
+  for team in [0, 1] { league.teams[team].points_adjustment = 10 }
+  scoring_rate = each(1.4, 28.0)
+  for team in [2, 3] { league.teams[team].scoring_rate = scoring_rate }
+  expect biggest(Forecast.new(league, each(50, 500, 5000), each(1..=3)), 0).is_empty()
+}
+
 test "a team with no zone at stake is told what moves its place" {
   expect matters_to(3, [30, 28, 10, 2, 0], [live(1, 0, 0, 4, 10)]) == [(1, "Top 4")]
 }
@@ -79,13 +87,9 @@ test "of the zones that a match moves, the one with the biggest swing is shown" 
   expect biggest(Forecast.new(league, 2000, 1), 0).map(stake => stake.zone) == [title]
 }
 
-// A slow model, which works on a table of counts. It's 0 for a swing that should be left out.
-fn model_swing(today: TodayMatch, team: TeamId, places: Places) -> F64 {
-  rows = Outcome.all.map(outcome => {
-    tally = today.odds_after(outcome).tally
-    (F64(tally.hits(team, places)), F64(tally.trials))
-  })
-
+// A slow model, which works on a table of counts. Returns its swing and its G statistic.
+fn model_figures(tallies: [Tally], team: TeamId, places: Places) -> (F64, F64) {
+  rows = tallies.map(tally => (F64(tally.hits(team, places)), F64(tally.trials)))
   total = rows.sum(((_, trials)) => trials)
   share = rows.sum(((hits, _)) => hits) / total
   var moved = 0.0, g_statistic = 0.0
@@ -96,7 +100,24 @@ fn model_swing(today: TodayMatch, team: TeamId, places: Places) -> F64 {
     }
   }
 
-  if moved >= 0.001 and g_statistic >= 20.0 { moved } else { 0.0 }
+  (moved, g_statistic)
+}
+
+// It's 0 for a swing that should be left out.
+fn model_swing(today: TodayMatch, team: TeamId, places: Places) -> F64 {
+  outcomes = Outcome.all.map(outcome => today.odds_after(outcome).tally)
+  (outcome_swing, outcome_g) = model_figures(outcomes, team, places)
+  (score_swing, score_g) = model_figures(today.by_score, team, places)
+  further_rows = today.by_score.size - outcomes.count(tally => tally.trials > 0)
+  moved = if score_g >= outcome_g + F64(20 + 2 * further_rows) {
+    score_swing
+  } else if outcome_g >= 20.0 {
+    outcome_swing
+  } else {
+    0.0
+  }
+
+  if moved >= 0.001 { moved } else { 0.0 }
 }
 
 // Returns whether each of the matches to list is for a zone, and its swing.

@@ -1,7 +1,7 @@
 // Plays out the rest of a season many times, and counts where the teams finish.
 import parallel
 import random
-import ./league { League, Outcome, Result }
+import ./league { League, Outcome, Result, Score }
 import ./play { Rest }
 import ./standings
 import ./tally { Tally, Trial }
@@ -39,8 +39,9 @@ fn play_trial(league: League, rests: [Rest], seed: Int, number: Int) -> Trial {
   Trial { results, order }
 }
 
-// The trials, divided by how one match ended. `by_outcome` is in the order of `Outcome.all`.
-pub data Split { match_at: Size, by_outcome: List<Tally> }
+// The trials, divided by how one match ended. `by_outcome` is in the order of `Outcome.all`, and
+// `by_score` has each final score that a trial had.
+pub data Split { match_at: Size, by_outcome: List<Tally>, by_score: Map<Score, Tally> }
 
 pub spec fn with_outcome(trials: [Trial], match_at: Int, outcome: Outcome) -> [Trial] {
   trials.filter(trial => standings.has_outcome(trial.results, match_at, outcome))
@@ -64,7 +65,8 @@ fn Counts.new(league: League) -> Counts {
   var today = List<Split>()
   for match_at, game in league.matches {
     if game.state.is_open_today() {
-      today.push(Split { match_at, by_outcome: List.filled(Outcome.all.size, overall) })
+      by_outcome = List.filled(Outcome.all.size, overall)
+      today.push(Split { match_at, by_outcome, by_score: Map() })
     }
   }
 
@@ -77,8 +79,9 @@ fn Counts.record(edit self, trial: Trial) {
 
   @overall.record(trial)
   for edit split in @today {
-    outcome = trial.results[split.match_at].score.outcome()
-    split.by_outcome[Int(outcome)].record(trial)
+    score = trial.results[split.match_at].score
+    split.by_outcome[Int(score.outcome())].record(trial)
+    split.by_score.get_or_insert_by(score, () => Tally.new(trial.order.size)).record(trial)
   }
 }
 

@@ -15,6 +15,21 @@ test "each trial is counted once for every team, and once for every place" (seed
   }
 }
 
+test "the counts for an outcome's scores add up to its own" (seed: u32) {
+  league = random_league(seed)
+  for split in run(league, 37, seed).today {
+    for outcome in Outcome.all {
+      tallies = split.by_score.filter((score, _) => score.outcome() == outcome).values()
+      for team in league.team_ids() {
+        for place in 1..=league.teams.size {
+          expect tallies.sum(tally => tally.hits(team, Places.only(place)))
+            == split.by_outcome[Int(outcome)].hits(team, Places.only(place))
+        }
+      }
+    }
+  }
+}
+
 test "a finished season has one table" {
   league = League { ..league_of(3), matches: [finished(1, 1, 0, 0), finished(1, 0, 0, 2)] }
   tally = run(league, 50, 1).overall
@@ -51,7 +66,8 @@ test "teams that nothing separates share a place evenly" {
 // `==`.
 fn figures(counts: Counts) -> List<Int> {
   var all: List<Int> = counts.today.map(split => split.match_at)
-  for tally in [counts.overall] + counts.today.flat_map(split => split.by_outcome) {
+  parts = counts.today.flat_map(split => split.by_outcome + split.by_score.values())
+  for tally in [counts.overall] + parts {
     all.push(tally.trials)
     for team in 0..3 {
       for place in 1..=3 { all.push(tally.hits(team, Places.only(place))) }
