@@ -83,6 +83,15 @@ test "numbers out of range and unknown words are refused" {
   expect refusal(`"today"`, `"tday"`).starts_with("fixtures[0]")
 }
 
+test "points are read just when they're in order" (win: u8, draw: u8, loss: u8) {
+  given = "\"win\": {win}, \"draw\": {draw}, \"loss\": {loss}"
+  if loss <= draw <= win {
+    expect parse(sample.replace(`"win": 2`, given)).points == Points { win, draw, loss }
+  } else {
+    expect refusal(`"win": 2`, given).starts_with("points")
+  }
+}
+
 test "a rate that can't be played is refused" {
   too_high = "teams[0].scoring_rate: is more than a goal a minute once it's adjusted"
   expect refusal("1.5", each("150", "1e308")) == too_high
