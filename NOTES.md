@@ -4,6 +4,8 @@
 - **Should a finished season that a tiebreaker decides say "certain"?** The spec allows the label only when points bounds prove it, so teams that end level on points are "likely" and "unlikely", even with nothing left to play.
 - **What does "matter most" mean?** Here it's how far a match's final score is expected to move a team's chances. A match that's all but over matters little, however big it was at kick-off.
 - **How much do the score and a dismissal change a scoring rate?** The spec gives no numbers. The defaults are round figures that weren't fitted to any data, and a snapshot can replace them.
+- **Should `matches_per_team` be required?** It's optional, since teams needn't all play as many matches. Without it, a match that's missing or listed twice goes unnoticed. If the example's live matches drop out of the feed, Ashford's 52% title chance becomes "certain". If Ashford's is also left among the fixtures, it becomes 84%.
+- **Should a chance after a rare result need some least number of trials?** Any number will do now, and it isn't shown. For a side that's 2-0 down after 84 minutes, "If away win" rests on about ten trials, so a true 17% can read as 43% or as "unlikely". The alternative is to say "too few trials".
 
 ## Rules that must always hold
 1. Every trial fills each place exactly once.
