@@ -57,11 +57,11 @@ It's a JSON object, like [examples/last-day.json](examples/last-day.json). The f
 - As many trials are played as were asked for, and each is counted once. The counts behind a team's chance are those of the trials in which it finished there. After a result, they come from just the trials that had that result, and the result's own chance is their share of all the trials.
 - A finish is worded as unlikely or eliminated just when no trial had it, and as likely or certain just when every trial had it. The same goes after a result, of the trials that had that result. "No trials" is said only if none did.
 
-The proofs start from the league that was read, and stop at each chance and its word. They're about runs that finish, and don't rule out a crash. The compiler also checks that nothing between reading the input and writing the output can use the clock, a file or unseeded random numbers.
+The proofs start from the league that was read, and stop at each chance and its word. They're about runs that finish, and don't rule out a crash. The compiler also checks that parsing the snapshot, playing the trials and laying out the odds can't use the clock, a file or unseeded random numbers.
 
 ## What's only tested
 
-- Reading the snapshot, and refusing a wrong one.
+- Reading the snapshot, and refusing a wrong one. Passing `--trials` and `--seed` on to the trials.
 - Putting each chance in the right cell of the tables or the JSON, which is checked cell by cell on generated leagues, and turning its counts into a percentage or a `probability`.
 - The tiebreakers and mini tables, against a slow model, with up to 20 teams.
 - That trials have the right odds. Each factor in a scoring rate is checked, and single matches and a small season are compared with exactly computed chances.
