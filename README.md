@@ -37,7 +37,7 @@ It's a JSON object, like [examples/last-day.json](examples/last-day.json). The f
 
 | Field | What it holds |
 |-|-|
-| `teams` | Each has a `name`, and a `scoring_rate` in goals per match. It may have a `conceding_factor`, which multiplies its opponents' rates, and a `points_adjustment`. |
+| `teams` | Each has a `name`, and a `scoring_rate` in goals per match. It may have a `conceding_factor`, which multiplies its opponents' rates, a `points_adjustment`, and its own number of `matches`, from 0 up, which takes the place of `matches_per_team`. |
 | `tiebreakers` | In order, any of `goal_difference`, `goals_for`, `away_goals`, `wins`, `away_wins`, `head_to_head_points`, `head_to_head_goal_difference`, `head_to_head_goals_for` and `head_to_head_away_goals`. |
 | `zones` | Each has a `name`, and its first and last `places`, such as `[18, 20]`. |
 | `results` | Each has `home`, `away` and a `score`, such as `[2, 1]`. |

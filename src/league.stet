@@ -66,6 +66,8 @@ pub data Team {
   // Multiplies the scoring rate of this team's opponents.
   conceding_factor: NonNegative = 1.0,
   points_adjustment: i32 = 0,
+  // How many matches it has in the season, if that isn't the snapshot's `matches_per_team`.
+  matches: Size? = none,
 }
 
 // What a side's scoring rate is multiplied by in each situation.

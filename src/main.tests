@@ -44,6 +44,92 @@ test "each kind of mistake has its message and exit code" with scenarios {
   })
 }
 
+const legend = """
+  certain, eliminated: points bounds prove it.
+  likely, unlikely: it happened in every trial or in none, but the bounds don't prove it.
+  Swing: how many percentage points the final score will move the chance, on average.
+  """
+
+// A finished season, in which Cedar had a match fewer than the others.
+const uneven_season = """
+  \{
+    "teams": [
+      \{"name": "Ash", "scoring_rate": 1.5},
+      \{"name": "Birch", "scoring_rate": 1.5},
+      \{"name": "Cedar", "scoring_rate": 1.5, "matches": 2}
+    ],
+    "tiebreakers": ["goal_difference"],
+    "zones": [\{"name": "Title", "places": [1, 1]}],
+    "matches_per_team": 3,
+    "results": [
+      \{"home": "Ash", "away": "Birch", "score": [2, 0]},
+      \{"home": "Birch", "away": "Ash", "score": [1, 0]},
+      \{"home": "Ash", "away": "Cedar", "score": [1, 0]},
+      \{"home": "Cedar", "away": "Birch", "score": [0, 1]}
+    ]
+  }
+  """
+
+// Birch is 2-0 down after 80 minutes, so few trials have a draw, and fewer an away win.
+const two_down = """
+  \{
+    "teams": [
+      \{"name": "Ash", "scoring_rate": 1.5},
+      \{"name": "Birch", "scoring_rate": 1.5},
+      \{"name": "Cedar", "scoring_rate": 1.5}
+    ],
+    "tiebreakers": ["goal_difference", "goals_for"],
+    "zones": [\{"name": "Title", "places": [1, 1]}],
+    "matches_per_team": 2,
+    "results": [\{"home": "Ash", "away": "Cedar", "score": [1, 1]}],
+    "live": [\{"home": "Ash", "away": "Birch", "score": [2, 0], "minute": 80}],
+    "fixtures": [\{"home": "Birch", "away": "Cedar"}]
+  }
+  """
+
+fn refused(message: Str) -> CommandResult {
+  CommandResult { exit_code: 1, stderr: "league-odds: {message}\n" }
+}
+
+test "teams needn't all play as many matches" with scenarios {
+  with_tool(() => {
+    expect run_command("", input: uneven_season) == CommandResult {
+      stdout: """
+        Table, with live scores as they stand
+           Team   P  GD  Pts       Title
+        1  Ash    3  +2    6      likely
+        2  Birch  3   0    6    unlikely
+        3  Cedar  2  -2    0  eliminated
+
+        Ash
+          1st likely  2nd unlikely  3rd eliminated
+
+        Birch
+          1st unlikely  2nd likely  3rd eliminated
+
+        Cedar
+          1st-2nd eliminated  3rd certain
+
+        From 20,000 trials.
+        {legend}
+
+        """,
+    }
+  })
+}
+
+test "the first team with the wrong number of matches is named" with scenarios {
+  with_tool(() => {
+    one_for_cedar = two_down.replace(`"name": "Cedar"`, `"name": "Cedar", "matches": 1`)
+    expect run_command("", input: one_for_cedar)
+      == refused("teams[2].matches: is 1, but Cedar has 2 matches")
+
+    still_live = `"live": [{"home": "Birch", "away": "Ash", "score": [1, 0], "minute": 90}]`
+    expect run_command("", input: uneven_season.replace(`"results"`, "{still_live}, \"results\""))
+      == refused("matches_per_team: is 3, but Ash has 4 matches")
+  })
+}
+
 // Changes one byte of a valid snapshot, or truncates it there.
 test "a damaged snapshot is refused or reported, without a panic" (position: u16, new_byte: u8?) {
   var input = copy last_day

@@ -49,9 +49,7 @@ pub fn parse(source: [u8]) -> League uses nothing {
 
   check_tiebreakers(snapshot.tiebreakers)
   matches = read_matches(snapshot, Roster.of(snapshot.teams))
-  if snapshot.matches_per_team is some(expected) {
-    check_schedule(snapshot.teams, matches, expected)
-  }
+  check_schedule(snapshot.teams, matches, snapshot.matches_per_team)
 
   league = League {
     teams: snapshot.teams,
@@ -134,12 +132,13 @@ fn read_matches(snapshot: Snapshot, roster: Roster) -> List<Match> {
 }
 
 // A match that's missing, or listed both as live and as a fixture, would make the bounds wrong.
-fn check_schedule(teams: [Team], matches: [Match], expected: Size) {
+fn check_schedule(teams: [Team], matches: [Match], matches_per_team: Size?) {
   for id, team in teams {
+    expected = (team.matches else matches_per_team) else continue
     count = matches.count(game => game.home == id or game.away == id)
     if count != expected {
       fail Invalid {
-        path: "matches_per_team",
+        path: if team.matches is none { "matches_per_team" } else { "teams[{id}].matches" },
         reason: "is {expected}, but {team.name} has {count.with_noun("match", "matches")}",
       }
     }

@@ -3,8 +3,9 @@ const sample = """
     "teams": [
       \{"name": "Ash", "scoring_rate": 1.5, "conceding_factor": 0.8},
       \{"name": "Birch", "scoring_rate": 1, "points_adjustment": -2},
-      \{"name": "Cedar", "scoring_rate": 0}
+      \{"name": "Cedar", "scoring_rate": 0, "matches": 2}
     ],
+    "matches_per_team": 3,
     "factors": \{"trailing": 1.3},
     "tiebreakers": ["head_to_head_points", "wins"],
     "reapply_head_to_head": true,
@@ -65,12 +66,25 @@ test "a team can't be in two live matches" {
 }
 
 test "a schedule is checked against matches_per_team" {
-  expect refusal(`"zones"`, `"matches_per_team": 3, "zones"`)
-    == "matches_per_team: is 3, but Cedar has 2 matches"
-  expect refusal(`"zones"`, `"matches_per_team": 2, "zones"`)
+  expect refusal(`, "matches": 2`, "") == "matches_per_team: is 3, but Cedar has 2 matches"
+  expect refusal(`"matches_per_team": 3`, `"matches_per_team": 2`)
     == "matches_per_team: is 2, but Ash has 3 matches"
-  complete = sample.replace(`, {"home": "Birch", "away": "Ash"}]`, `], "matches_per_team": 2`)
+  complete = sample
+    .replace(`, "matches": 2`, "")
+    .replace(`, {"home": "Birch", "away": "Ash"}`, "")
+    .replace(`"matches_per_team": 3`, `"matches_per_team": 2`)
   expect parse(complete).matches.size == 3
+}
+
+test "a team's own number of matches takes the place of matches_per_team" {
+  expect refusal(`"matches": 2`, `"matches": 3`)
+    == "teams[2].matches: is 3, but Cedar has 2 matches"
+  expect refusal(`"name": "Ash"`, `"name": "Ash", "matches": 0`)
+    == "teams[0].matches: is 0, but Ash has 3 matches"
+  expect refusal(`"teams": [`, `"teams": [{"name": "Elm", "scoring_rate": 1, "matches": 0},`)
+    == "accepted"
+  expect refusal(`"matches": 2`, "\"matches\": {each("-1", "2.5", `"2"`)}")
+    .starts_with("teams[2].matches")
 }
 
 test "numbers out of range and unknown words are refused" {
