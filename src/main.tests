@@ -130,6 +130,22 @@ test "the first team with the wrong number of matches is named" with scenarios {
   })
 }
 
+test "a feed that drops or doubles a live match gets no odds" with scenarios {
+  with_tool(() => {
+    whole = last_day.utf8_lossy()
+    dropped = "{whole.cut_text(`"live"`).0} \"live\": []}"
+    doubled =
+      whole.replace(`"live"`, `"fixtures": [{"home": "Ashford", "away": "Dunmere"}], "live"`)
+    expect run_command("", input: dropped)
+      == refused("matches_per_team: is 6, but Ashford has 5 matches")
+    expect run_command("", input: doubled)
+      == refused("matches_per_team: is 6, but Ashford has 7 matches")
+
+    uncounted = each(dropped, doubled).replace(`"matches_per_team": 6,`, "")
+    expect run_command("", input: uncounted) == refused("matches_per_team: is needed")
+  })
+}
+
 // Changes one byte of a valid snapshot, or truncates it there.
 test "a damaged snapshot is refused or reported, without a panic" (position: u16, new_byte: u8?) {
   var input = copy last_day
