@@ -9,6 +9,15 @@ import ./forecast { Forecast, TrialCount }
 import ./report
 import ./snapshot
 
+// Odds are only laid out for a league that `parse` accepted, and so whose schedule was checked.
+claim before report.text(forecast) {
+  any snapshot.parse(_) returned league { identical(forecast.odds.league, league) }
+}
+
+claim before feed.text(forecast) {
+  any snapshot.parse(_) returned league { identical(forecast.odds.league, league) }
+}
+
 // Plays out the rest of a season many times, and prints each team's chance of each place.
 data Options {
   file: cli.FileOrDash?,        // the league as JSON, which is otherwise read from standard input

@@ -38,18 +38,39 @@ data LiveEntry {
   dismissed: (Dismissed, Dismissed) = (0, 0),
 }
 
-pub fn parse(source: [u8]) -> League uses nothing {
-  snapshot = json.decode_strict<Snapshot>(source, accepts_non_finite: false) catch e {
+// Whether each team has just as many matches as the snapshot says it should.
+spec fn Snapshot.is_filled_by(self, matches: [Match]) -> Bool {
+  every id, team in @teams {
+    found = matches.count(game => game.home == id or game.away == id)
+    if team.matches is some(own) {
+      found == own
+    } else {
+      @matches_per_team is some(usual) and found == usual
+    }
+  }
+}
+
+fn decode(source: [u8]) -> Snapshot {
+  json.decode_strict<Snapshot>(source, accepts_non_finite: false) catch e {
     fail Invalid { path: e.path, reason: "{e.reason}" }
   }
+}
 
+pub fn parse(source: [u8]) -> League uses nothing {
+  claim if succeeds {
+    decode(source) returns given
+      and identical(result.teams, given.teams)
+      and given.is_filled_by(result.matches)
+  }
+
+  snapshot = decode(source)
   if snapshot.teams.size < 2 {
     fail Invalid { path: "teams", reason: "needs at least two teams" }
   }
 
   check_tiebreakers(snapshot.tiebreakers)
   matches = read_matches(snapshot, Roster.of(snapshot.teams))
-  check_schedule(snapshot.teams, matches, snapshot.matches_per_team)
+  check_schedule(snapshot, matches)
 
   league = League {
     teams: snapshot.teams,
@@ -132,9 +153,11 @@ fn read_matches(snapshot: Snapshot, roster: Roster) -> List<Match> {
 }
 
 // A match that's missing, or listed both as live and as a fixture, would make the bounds wrong.
-fn check_schedule(teams: [Team], matches: [Match], matches_per_team: Size?) {
-  for id, team in teams {
-    expected = (team.matches else matches_per_team) else continue
+fn check_schedule(snapshot: Snapshot, matches: [Match]) {
+  claim succeeds == snapshot.is_filled_by(matches)
+
+  for id, team in snapshot.teams {
+    expected = (team.matches else snapshot.matches_per_team) else continue
     count = matches.count(game => game.home == id or game.away == id)
     if count != expected {
       fail Invalid {

@@ -1,3 +1,5 @@
+import random
+
 const sample = """
   \{
     "teams": [
@@ -19,11 +21,13 @@ const sample = """
   }
   """
 
-// Returns why the sample is refused after one edit.
-fn refusal(before: Str, after: Str) -> Text {
-  _ = parse(sample.replace(before, after)) catch e { return "{e.path}: {e.reason}" }
+fn verdict(source: Str) -> Text {
+  _ = parse(source) catch e { return "{e.path}: {e.reason}" }
   "accepted"
 }
+
+// Returns why the sample is refused after one edit.
+fn refusal(before: Str, after: Str) -> Text { verdict(sample.replace(before, after)) }
 
 test "every part of a snapshot is read" {
   league = parse(sample)
@@ -85,6 +89,62 @@ test "a team's own number of matches takes the place of matches_per_team" {
     == "accepted"
   expect refusal(`"matches": 2`, "\"matches\": {each("-1", "2.5", `"2"`)}")
     .starts_with("teams[2].matches")
+}
+
+// Lists each pair of teams as a result or a fixture, or at most once as a live match.
+fn listed_at_random(pairs: [(Int, Int)], edit rng: random.Rng) -> Text {
+  var results = List<Text>(), live = List<Text>(), fixtures = List<Text>()
+  for (home, away) in pairs {
+    sides = "\"home\": \"T{home}\", \"away\": \"T{away}\""
+    match rng.below(4) {
+      0 if live.is_empty() => live.push("\{{sides}, \"score\": [0, 0], \"minute\": 9}")
+      1 => results.push("\{{sides}, \"score\": [1, 0]}")
+      else => fixtures.push("\{{sides}, \"today\": {rng.chance(0.5)}}")
+    }
+  }
+
+  [("results", results), ("live", live), ("fixtures", fixtures)]
+    .map(((field, entries)) => "\"{field}\": [{entries.join(", ")}]")
+    .join(", ")
+}
+
+type Slip = no_slip | drop_a_match | double_a_match | leave_out_the_number
+
+test "any whole season is read, and refused after any one slip" (seed: u32, slip: Slip) {
+  var rng = random.new(seed)
+  var season = List.filled(rng.between(2, 5), 0), pairs = List<(Int, Int)>()
+  for _ in 0..rng.between(1, 8) {
+    home = rng.below(season.size)
+    away = (home + rng.between(1, season.size - 1)) % season.size
+    pairs.push((home, away))
+    for team in [home, away] { season[team] += 1 }
+  }
+
+  usual = season[rng.below(season.size)]
+  var teams = List<Text>()
+  for id, count in season {
+    own = if count != usual or rng.chance(0.3) { ", \"matches\": {count}" } else { "" }
+    teams.push("\{\"name\": \"T{id}\", \"scoring_rate\": 1{own}}")
+  }
+
+  (home, away) = pairs[0]
+  if slip is :drop_a_match { pairs.remove(0) }
+  if slip is :double_a_match { pairs.push((home, away)) }
+  number = if slip is :leave_out_the_number { "" } else { "\"matches_per_team\": {usual}," }
+  source = """
+    \{"teams": [{teams.join(", ")}], "tiebreakers": [], "zones": [], {number}
+    {listed_at_random(pairs, edit rng)}}
+    """
+
+  first = min(home, away)
+  match slip {
+    :no_slip => expect parse(source).matches.size == pairs.size
+    :leave_out_the_number => expect parse(source) fails Invalid { path: "matches_per_team", .. }
+    :drop_a_match | :double_a_match => {
+      found = season[first] + if slip is :drop_a_match { -1 } else { 1 }
+      expect verdict(source).contains("is {season[first]}, but T{first} has {found} match")
+    }
+  }
 }
 
 test "numbers out of range and unknown words are refused" {
