@@ -4,7 +4,6 @@
 - **Should a finished season that a tiebreaker decides say "certain"?** The spec allows the label only when points bounds prove it, so teams that end level on points are "likely" and "unlikely", even with nothing left to play.
 - **What does "matter most" mean?** Here it's how far a match's final score is expected to move a team's chances. A match that's all but over matters little, however big it was at kick-off.
 - **How much do the score and a dismissal change a scoring rate?** The spec gives no numbers. The defaults are round figures that weren't fitted to any data, and a snapshot can replace them.
-- **Should `matches_per_team` be required?** It's optional, since teams needn't all play as many matches. Without it, a match that's missing or listed twice goes unnoticed. If the example's live matches drop out of the feed, Ashford's 52% title chance becomes "certain". If Ashford's is also left among the fixtures, it becomes 84%.
 - **Should a chance after a rare result need some least number of trials?** Any number will do now, and it isn't shown. For a side that's 2-0 down after 84 minutes, "If away win" rests on about ten trials, so a true 17% can read as 43% or as "unlikely". The alternative is to say "too few trials".
 
 ## Rules that must always hold
@@ -14,6 +13,7 @@
 4. A result that merely never appeared in the trials is shown as unlikely, never as impossible, and one that always appeared is never shown as certain for that reason.
 5. More points always finish higher, and teams level on points are separated by the league's tiebreakers, in the league's order.
 6. The same snapshot and options always give the same odds.
+7. No odds are printed unless every team has exactly the number of matches that the snapshot says it should.
 
 ## Other rules
 - A live match can end in any way for the bounds, whatever its score and minute.
@@ -26,4 +26,5 @@
 - A swing counts only who wins, unless the trials show, beyond sampling noise, that the goals matter too.
 - A chance after a result that no trial had is shown as "no trials", unless the bounds settle it.
 - A percentage is never rounded to 0 or 100. It's shown as "<0.1%" or ">99.9%".
+- `matches_per_team` is required even when every team has its own `matches`. A `matches` of null counts as left out.
 - Team names are matched without regard to case. A snapshot is refused if it has an unknown field, a team in two live matches, or more than four players dismissed from one side.

@@ -33,23 +33,26 @@ The default 20,000 trials put a percentage within about 0.7 points of the model'
 
 ## The snapshot
 
-It's a JSON object, like [examples/last-day.json](examples/last-day.json). The first three fields are required.
+It's a JSON object, like [examples/last-day.json](examples/last-day.json). The first four fields are required.
 
 | Field | What it holds |
 |-|-|
 | `teams` | Each has a `name`, and a `scoring_rate` in goals per match. It may have a `conceding_factor`, which multiplies its opponents' rates, a `points_adjustment`, and its own number of `matches`, from 0 up, which takes the place of `matches_per_team`. |
 | `tiebreakers` | In order, any of `goal_difference`, `goals_for`, `away_goals`, `wins`, `away_wins`, `head_to_head_points`, `head_to_head_goal_difference`, `head_to_head_goals_for` and `head_to_head_away_goals`. |
 | `zones` | Each has a `name`, and its first and last `places`, such as `[18, 20]`. |
+| `matches_per_team` | How many matches a team has in the season. |
 | `results` | Each has `home`, `away` and a `score`, such as `[2, 1]`. |
 | `live` | The same, and the `minute`, which should stay at 45 until the second half. It may have `dismissed`, such as `[0, 1]`, and the `added_minutes` announced for the second half. |
 | `fixtures` | Each has `home` and `away`, and `"today": true` if it starts later today. |
-| `matches_per_team` | Refuses a snapshot in which a team has more or fewer. Give it if you can: the labels are only true of the matches that are listed. |
 | `points` | For a `win` (3), a `draw` (1) and a `loss` (0). |
 | `reapply_head_to_head` | Whether teams that a mini table leaves level get a smaller one of their own (false). |
 | `factors` | What a rate is multiplied by: `home` (1.1), `away` (0.9), `leading` (0.9), `trailing` (1.1), and for each player sent off, `own_dismissal` (0.7) and `opponent_dismissal` (1.25). |
 
+Each team's results, live match and fixtures together must come to its number. Otherwise the snapshot is refused, and the message names the first such team, the number expected and the number found. Counting can't see mistakes that cancel out, such as a result that's sent twice while the return match is missing. Such a snapshot is accepted, and its odds and labels are only true of the matches that it lists.
+
 ## What's proved
 
+- Odds are laid out only if each team has exactly its number among the matches that were read. The count is checked on every run, and that check refuses no schedule whose counts are right.
 - Every trial fills each place exactly once, and a team with more points always finishes higher.
 - No trial takes away a goal that's been scored, or changes a finished match.
 - A chance is certain or eliminated only when the points bounds say so. No way of finishing the listed matches, or of breaking ties, can make that label false.
@@ -57,11 +60,11 @@ It's a JSON object, like [examples/last-day.json](examples/last-day.json). The f
 - As many trials are played as were asked for, and each is counted once. The counts behind a team's chance are those of the trials in which it finished there. After a result, they come from just the trials that had that result, and the result's own chance is their share of all the trials.
 - A finish is worded as unlikely or eliminated just when no trial had it, and as likely or certain just when every trial had it. The same goes after a result, of the trials that had that result. "No trials" is said only if none did.
 
-The proofs start from the league that was read, and stop at each chance and its word. They're about runs that finish, and don't rule out a crash. The compiler also checks that parsing the snapshot, playing the trials and laying out the odds can't use the clock, a file or unseeded random numbers.
+The proofs start from the teams and matches that were read, and stop at each chance and its word. They're about runs that finish, and don't rule out a crash. The compiler also checks that parsing the snapshot, playing the trials and laying out the odds can't use the clock, a file or unseeded random numbers.
 
 ## What's only tested
 
-- Reading the snapshot, and refusing a wrong one. Passing `--trials` and `--seed` on to the trials.
+- Reading the snapshot, and refusing any mistake in it but a wrong number of matches. What each refusal says. Passing `--trials` and `--seed` on to the trials.
 - Putting each chance in the right cell of the tables or the JSON, which is checked cell by cell on generated leagues, and turning its counts into a percentage or a `probability`.
 - The tiebreakers and mini tables, against a slow model, with up to 20 teams.
 - That trials have the right odds. Each factor in a scoring rate is checked, and single matches and a small season are compared with exactly computed chances.

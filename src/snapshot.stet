@@ -17,7 +17,7 @@ data Snapshot {
   points: Points = Points {},
   factors: Factors = Factors {},
   zones: List<ZoneEntry>,
-  matches_per_team: Size? = none,
+  matches_per_team: Size,
   results: List<ResultEntry> = [],
   live: List<LiveEntry> = [],
   fixtures: List<FixtureEntry> = [],
@@ -42,11 +42,7 @@ data LiveEntry {
 spec fn Snapshot.is_filled_by(self, matches: [Match]) -> Bool {
   every id, team in @teams {
     found = matches.count(game => game.home == id or game.away == id)
-    if team.matches is some(own) {
-      found == own
-    } else {
-      @matches_per_team is some(usual) and found == usual
-    }
+    if team.matches is some(own) { found == own } else { found == @matches_per_team }
   }
 }
 
@@ -157,7 +153,7 @@ fn check_schedule(snapshot: Snapshot, matches: [Match]) {
   claim succeeds == snapshot.is_filled_by(matches)
 
   for id, team in snapshot.teams {
-    expected = (team.matches else snapshot.matches_per_team) else continue
+    expected = team.matches else snapshot.matches_per_team
     count = matches.count(game => game.home == id or game.away == id)
     if count != expected {
       fail Invalid {

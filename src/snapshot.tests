@@ -58,10 +58,9 @@ test "teams have to be named once, and play someone else" {
   expect refusal(`"away": "Cedar"`, `"away": "Elm"`)
     == "fixtures[0].away: Elm isn't one of the teams"
   expect refusal(`"away": "Birch"`, `"away": "Ash"`) == "results[0]: Ash can't play itself"
-  expect parse(`{"teams": [], "tiebreakers": [], "zones": []}`) fails Invalid { path: "teams", .. }
-  expect parse(
-    `{"teams": [{"name": "Ash", "scoring_rate": 1}], "tiebreakers": [], "zones": []}`
-  ) fails Invalid { path: "teams", .. }
+  too_few = each("", `{"name": "Ash", "scoring_rate": 1}`)
+  rest = `"tiebreakers": [], "zones": [], "matches_per_team": 0`
+  expect parse("\{\"teams\": [{too_few}], {rest}}") fails Invalid { path: "teams", .. }
 }
 
 test "a team can't be in two live matches" {
@@ -73,6 +72,8 @@ test "a schedule is checked against matches_per_team" {
   expect refusal(`, "matches": 2`, "") == "matches_per_team: is 3, but Cedar has 2 matches"
   expect refusal(`"matches_per_team": 3`, `"matches_per_team": 2`)
     == "matches_per_team: is 2, but Ash has 3 matches"
+  expect refusal(`"matches_per_team": 3`, `"matches_per_team": null`)
+    .starts_with("matches_per_team")
   complete = sample
     .replace(`, "matches": 2`, "")
     .replace(`, {"home": "Birch", "away": "Ash"}`, "")
