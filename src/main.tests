@@ -146,6 +146,14 @@ test "a feed that drops or doubles a live match gets no odds" with scenarios {
   })
 }
 
+test "a chance that rests on about 20 trials isn't shown" with scenarios {
+  with_tool(() => {
+    printed = run_command("--seed {each(6, 2)}", input: two_down).stdout
+    birch = printed.split_text("\n\n").first_where(section => section.starts_with("Birch\n"))
+    expect birch is some(section) and section.ends_with("%  too few trials")
+  })
+}
+
 // Changes one byte of a valid snapshot, or truncates it there.
 test "a damaged snapshot is refused or reported, without a panic" (position: u16, new_byte: u8?) {
   var input = copy last_day
