@@ -101,7 +101,7 @@ fn expect_team(node: json.Node, forecast: Forecast, team: TeamId) {
     expect entry.at("zone").text() == stake.zone.name
     expect entry.at("swing").float() == stake.swing
     for outcome in Outcome.all {
-      chance = stake.today.odds_after(outcome).chance(team, stake.zone.places)
+      chance = stake.today.chance_after(outcome, team, stake.zone.places)
       expect_chance(entry.at("chance_after").at(outcome.name), chance)
     }
   }

@@ -80,7 +80,25 @@ pub spec fn TodayMatch.is_safe_after(
   }
 }
 
+// What the bounds settle is always shown, and anything else just when at least 100 trials had the
+// outcome. The number is written out, so that a slip in the code's own can't carry over.
+pub spec fn TodayMatch.is_founded_after(
+  self,
+  outcome: Outcome,
+  chance: Chance,
+  team: TeamId,
+  places: Places,
+) -> Bool {
+  is_settled = @by_outcome[Int(outcome)].settles(team, places)
+  match chance {
+    :certain | :eliminated => is_settled
+    :estimated(_) => not is_settled and @played_with(outcome).size >= 100
+    :untried => not is_settled and @played_with(outcome).size < 100
+  }
+}
+
 pub fn TodayMatch.chance_after(self, outcome: Outcome, team: TeamId, places: Places) -> Chance {
+  claim @is_founded_after(outcome, result, team, places)
   claim @is_safe_after(outcome, result, team, places)
   claim odds.reports(result, @played_with(outcome), team, places)
 

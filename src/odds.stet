@@ -46,6 +46,13 @@ pub spec fn reports(chance: Chance, trials: [Trial], team: TeamId, places: Place
   }
 }
 
+// Whether the bounds put the team wholly inside these places, or wholly outside them.
+pub spec fn Odds.settles(self, team: TeamId, places: Places) -> Bool {
+  possible = @possible_places.get(team) else return false
+  is_inside = places.first <= possible.first and possible.last <= places.last
+  is_inside or possible.last < places.first or places.last < possible.first
+}
+
 pub fn Odds.chance(self, team: TeamId, places: Places) -> Chance {
   spec best = @possible_places[team].first
   spec worst = @possible_places[team].last

@@ -130,7 +130,7 @@ fn expect_team_section(lines: [Text], forecast: Forecast, team: TeamId) {
   var expected = List<Text>()
   for stake in stakes.biggest(forecast, team) {
     after = [Outcome.home_win, :draw, :away_win].map(outcome => {
-      stake.today.odds_after(outcome).chance(team, stake.zone.places).text()
+      stake.today.chance_after(outcome, team, stake.zone.places).text()
     })
 
     game = match_name(league, stake.today.game)

@@ -22,6 +22,7 @@ const evidence_per_part = 2.0
 pub data Stake { today: read TodayMatch, team: TeamId, zone: Zone, swing: F64 }
 
 pub fn Stake.chance_after(self, outcome: Outcome) -> Chance {
+  claim @today.is_founded_after(outcome, result, @team, @zone.places)
   claim @today.is_safe_after(outcome, result, @team, @zone.places)
   claim odds.reports(result, @today.played_with(outcome), @team, @zone.places)
 
