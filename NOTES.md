@@ -4,7 +4,6 @@
 - **Should a finished season that a tiebreaker decides say "certain"?** The spec allows the label only when points bounds prove it, so teams that end level on points are "likely" and "unlikely", even with nothing left to play.
 - **What does "matter most" mean?** Here it's how far a match's final score is expected to move a team's chances. A match that's all but over matters little, however big it was at kick-off.
 - **How much do the score and a dismissal change a scoring rate?** The spec gives no numbers. The defaults are round figures that weren't fitted to any data, and a snapshot can replace them.
-- **Should a chance after a rare result need some least number of trials?** Any number will do now, and it isn't shown. For a side that's 2-0 down after 84 minutes, "If away win" rests on about ten trials, so a true 17% can read as 43% or as "unlikely". The alternative is to say "too few trials".
 
 ## Rules that must always hold
 1. Every trial fills each place exactly once.
@@ -14,6 +13,7 @@
 5. More points always finish higher, and teams level on points are separated by the league's tiebreakers, in the league's order.
 6. The same snapshot and options always give the same odds.
 7. No odds are printed unless every team has exactly the number of matches that the snapshot says it should.
+8. A chance after a result is either proved by points bounds, or rests on at least 100 trials that had that result, or reads "too few trials". It reads so in no other case.
 
 ## Other rules
 - A live match can end in any way for the bounds, whatever its score and minute.
@@ -23,8 +23,8 @@
 - Head-to-head tiebreakers that are listed in a row share one mini table. Points adjustments don't count in it.
 - Teams that no tiebreaker separates draw lots in each trial. In the table as it stands, they keep the snapshot's order.
 - Up to three matches are listed for a team: first those that move its chance of a zone, and then those that only move its chance of a "Top N" finish, each group by swing. A swing under 0.1 points, or one that sampling noise could explain, is left out, so more trials can reveal more matches.
+- A swing uses all the trials, even those of a result whose chance reads "too few trials". So a listed match may have no percentage in its row.
 - A swing counts only who wins, unless the trials show, beyond sampling noise, that the goals matter too.
-- A chance after a result that no trial had is shown as "no trials", unless the bounds settle it.
 - A percentage is never rounded to 0 or 100. It's shown as "<0.1%" or ">99.9%".
 - `matches_per_team` is required even when every team has its own `matches`. A `matches` of null counts as left out.
 - Team names are matched without regard to case. A snapshot is refused if it has an unknown field, a team in two live matches, or more than four players dismissed from one side.

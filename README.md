@@ -25,11 +25,13 @@ The first run begins:
       Ashford 1-1 Dunmere   Title   40.6   eliminated    81.1%        96.6%
       Brookley 1-0 Carwick  Title   15.5        57.3%     7.1%   eliminated
 
-**Certain** and **eliminated** mean that points bounds prove it. **Likely** and **unlikely** mean only that it happened in every trial, or in none. **Swing** is how many percentage points the match's final score will move the chance, on average. So a match that's as good as won still matters while its goals can decide a tiebreaker.
+**Certain** and **eliminated** mean that points bounds prove it. **Likely** and **unlikely** mean only that it happened in every trial, or in none. **Too few trials** takes the place of a chance under "If home win", "If draw" or "If away win" when fewer than 100 trials had that result, unless the bounds settle it. **Swing** is how many percentage points the match's final score will move the chance, on average. So a match that's as good as won still matters while its goals can decide a tiebreaker.
 
 With `--json`, teams are in the snapshot's order and `swing` is a fraction. Each chance has a `label`, as above, and a `probability` only if the label is a percentage.
 
-The default 20,000 trials put a percentage within about 0.7 points of the model's true figure, 19 times in 20. A chance after a rare result rests on fewer trials, so it's rougher. A whole 20-team season takes about a second on four cores. The exit code is 1 for a mistake in the snapshot, 2 for a wrong option or an unreadable file, and 3 if output was lost.
+The default 20,000 trials put a percentage within about 0.7 points of the model's true figure, 19 times in 20. A chance after a rare result rests on fewer trials, so it's rougher. One from 100 trials is only within about 10 points, 19 times in 20, and a true 3% can read as "unlikely". More `--trials` make it finer, and can fill a cell that had too few. A team's own chances, and a match's, are shown at any number of trials.
+
+A whole 20-team season takes about a second on four cores. The exit code is 1 for a mistake in the snapshot, 2 for a wrong option or an unreadable file, and 3 if output was lost.
 
 ## The snapshot
 
@@ -58,7 +60,8 @@ Each team's results, live match and fixtures together must come to its number. O
 - A chance is certain or eliminated only when the points bounds say so. No way of finishing the listed matches, or of breaking ties, can make that label false.
 - Under "If home win" and the like, no ending in which the match has that result, by any score, can make certain or eliminated false.
 - As many trials are played as were asked for, and each is counted once. The counts behind a team's chance are those of the trials in which it finished there. After a result, they come from just the trials that had that result, and the result's own chance is their share of all the trials.
-- A finish is worded as unlikely or eliminated just when no trial had it, and as likely or certain just when every trial had it. The same goes after a result, of the trials that had that result. "No trials" is said only if none did.
+- A finish is worded as unlikely or eliminated just when no trial had it, and as likely or certain just when every trial had it. The same goes after a result, of the trials that had that result, unless it reads "too few trials".
+- A chance after a result is certain or eliminated whenever the bounds settle it. Otherwise it reads "too few trials" just when fewer than 100 trials had that result. A team's own chances never read so.
 
 The proofs start from the teams and matches that were read, and stop at each chance and its word. They're about runs that finish, and don't rule out a crash. The compiler also checks that parsing the snapshot, playing the trials and laying out the odds can't use the clock, a file or unseeded random numbers.
 

@@ -15,20 +15,20 @@ pub fn Estimate.text(self) -> Text {
   "{tenths / 10}.{tenths % 10}%"
 }
 
-// A chance is `untried` if it's open, and supposes a result that no trial had.
-pub type Chance = certain | eliminated | estimated(Estimate) | untried
+// A chance is `too_few_trials` if it's open, and supposes a result that was too rare in the trials.
+pub type Chance = certain | eliminated | estimated(Estimate) | too_few_trials
 
 pub fn Chance.text(self) -> Text {
   claim (result == "certain") == (self is :certain)
   claim (result == "eliminated") == (self is :eliminated)
   claim (result == "unlikely") == (self is :estimated(estimate) and estimate.hits == 0)
   claim (result == "likely") == (self is :estimated(estimate) and estimate.hits == estimate.trials)
-  claim (result == "no trials") == (self is :untried)
+  claim (result == "too few trials") == (self is :too_few_trials)
 
   match self {
     :certain => "certain"
     :eliminated => "eliminated"
     :estimated(estimate) => estimate.text()
-    :untried => "no trials"
+    :too_few_trials => "too few trials"
   }
 }

@@ -11,4 +11,4 @@ test "a percentage is rounded to a tenth, but never to 0 or 100" {
     == ["<0.1%", "<0.1%", "0.1%", "0.2%", "33.3%", "66.7%", "99.9%", ">99.9%", ">99.9%"]
 }
 
-expect Chance.untried.text() == "no trials"
+expect Chance.too_few_trials.text() == "too few trials"

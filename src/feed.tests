@@ -109,9 +109,9 @@ fn expect_team(node: json.Node, forecast: Forecast, team: TeamId) {
 
 test "every field of the feed has the forecast's own figure" (seed: u32) {
   league = random_league(seed)
-  forecast = Forecast.new(league, 200, seed)
+  forecast = Forecast.new(league, 600, seed)
   feed = json.parse(text(forecast))
-  expect feed.at("trials").int() == 200
+  expect feed.at("trials").int() == 600
   expect feed.at("today").items().count() == forecast.today.size
   for at, today in forecast.today {
     entry = feed.at("today").item(at)

@@ -6,10 +6,11 @@ import ./chance { Chance, Estimate }
 import ./league { League, Match, Outcome, Places, Result, TeamId }
 import ./odds { Odds }
 import ./standings
-import ./tally { Tally, Trial }
+import ./tally { Tally, Trial, TrialCount }
 import ./trials { Split }
 
-pub type TrialCount = Int where it >= 1
+// A result that fewer trials had gives a chance that's mostly noise.
+pub const least_trials_after_result = 100
 
 // `league` and `played` are the league and its trials, before any outcome is supposed. `by_score`
 // has a tally for each final score that a trial had.
@@ -27,6 +28,7 @@ pub type TodayMatch {
     bounds.hold_after(@league, @match_at, outcome, @by_outcome[Int(outcome)].possible_places)
       and @by_outcome[Int(outcome)].tally.counted
         == trials.with_outcome(@played, @match_at, outcome)
+      and @by_outcome[Int(outcome)].least_trials == least_trials_after_result
   }
 
 fn TodayMatch.new(league: League, played: ProofOnly<List<Trial>>, split: Split) -> TodayMatch {
@@ -47,10 +49,11 @@ fn TodayMatch.new(league: League, played: ProofOnly<List<Trial>>, split: Split) 
 fn odds_supposing(league: League, split: Split, outcome: Outcome) -> Odds {
   claim bounds.hold_after(league, split.match_at, outcome, result.possible_places)
   claim identical(result.tally, split.by_outcome[Int(outcome)])
+  claim result.least_trials == least_trials_after_result
 
   var supposed = league
   supposed.matches[split.match_at].finish_with(outcome)
-  odds = Odds.new(supposed, split.by_outcome[Int(outcome)])
+  odds = Odds.new(supposed, split.by_outcome[Int(outcome)], least_trials_after_result)
   proof bounds.one_score_stands_for_all(league, odds.league, split.match_at, odds.possible_places)
   odds
 }
@@ -93,7 +96,7 @@ pub spec fn TodayMatch.is_founded_after(
   match chance {
     :certain | :eliminated => is_settled
     :estimated(_) => not is_settled and @played_with(outcome).size >= 100
-    :untried => not is_settled and @played_with(outcome).size < 100
+    :too_few_trials => not is_settled and @played_with(outcome).size < 100
   }
 }
 
@@ -125,7 +128,8 @@ proof fn outcomes_add_up(played: [Trial], match_at: Size) {
 }
 
 pub type Forecast { pub readonly odds: Odds, pub readonly today: List<TodayMatch> }
-  claim @odds.tally.trials > 0 and trials.are_possible(@odds.league, @odds.tally.counted)
+  claim @odds.tally.trials >= @odds.least_trials
+  claim trials.are_possible(@odds.league, @odds.tally.counted)
   claim every today in @today {
     identical(today.league, @odds.league) and today.played == @odds.tally.counted
   }
@@ -137,7 +141,7 @@ pub fn Forecast.new(league: League, trial_count: TrialCount, seed: Int) -> Forec
 
   counts = trials.run(league, trial_count, seed)
   Forecast {
-    odds: Odds.new(league, counts.overall),
+    odds: Odds.new(league, counts.overall, least_trials: 1),
     today: counts.today.map(split => TodayMatch.new(league, counts.overall.counted, split)),
   }
 }

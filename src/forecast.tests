@@ -16,7 +16,19 @@ test "a result that no trial had still has its bounds, but no estimate" {
   expect Outcome.all.map(outcome => today.chance_of(outcome).text())
     == ["likely", "unlikely", "unlikely"]
   expect Outcome.all.map(outcome => today.odds_after(outcome).chance(0, Places.only(1)))
-    == [:certain, :untried, :eliminated]
+    == [:certain, :too_few_trials, :eliminated]
+}
+
+test "a chance after a result needs 100 trials, and a team's own needs only one" {
+  // Neither side can score, so every trial is a draw, and lots decide the title.
+  var league = League { ..league_of(2), matches: [live(0, 0, 0, 1, 80)] }
+  for edit team in league.teams { team.scoring_rate = 0.0 }
+  trial_count = each(1, 99, 100, 101)
+  forecast = Forecast.new(league, trial_count, 1)
+  own = forecast.odds.chance(0, Places.only(1))
+  expect own is :estimated(estimate) and estimate.trials == trial_count
+  expect Outcome.all.map(outcome => forecast.today[0].chance_after(outcome, 0, Places.only(1)))
+    == [:certain, if trial_count < 100 { :too_few_trials } else { own }, :eliminated]
 }
 
 test "no ending with a result breaks the bounds that suppose it" (seed: u32) {

@@ -5,9 +5,10 @@ import cli
 import io
 import system
 import ./feed
-import ./forecast { Forecast, TrialCount }
+import ./forecast { Forecast }
 import ./report
 import ./snapshot
+import ./tally { TrialCount }
 
 // Odds are only laid out for a league that `parse` accepted, and so whose schedule was checked.
 claim before report.text(forecast) {

@@ -3,20 +3,23 @@ import ./bounds
 import ./chance { Chance, Estimate }
 import ./league { League, Places, Result, TeamId }
 import ./standings
-import ./tally { Tally, Trial }
+import ./tally { Tally, Trial, TrialCount }
 
+// `least_trials` is the fewest trials that an estimate may rest on.
 pub type Odds {
   pub readonly league: League,
   pub readonly tally: Tally,
+  pub readonly least_trials: TrialCount,
   pub readonly possible_places: List<Places>,
 }
   claim bounds.always_hold(@league, @possible_places)
 
-pub fn Odds.new(take league: League, take tally: Tally) -> Odds {
+pub fn Odds.new(take league: League, take tally: Tally, least_trials: TrialCount) -> Odds {
   claim identical(result.league, old league) and identical(result.tally, old tally)
+  claim result.least_trials == least_trials
 
   possible_places = bounds.possible_places(league)
-  Odds { league, tally, possible_places }
+  Odds { league, tally, least_trials, possible_places }
 }
 
 spec fn agrees_with_finish(label: Chance, places: Places, place: Int) -> Bool {
@@ -34,11 +37,10 @@ pub spec fn survives(label: Chance, team: TeamId, places: Places, order: [TeamId
   }
 }
 
-// Whether a chance that the bounds leave open is the share of these trials that had the finish.
+// Whether a chance that's estimated is the share of these trials that had the finish.
 pub spec fn reports(chance: Chance, trials: [Trial], team: TeamId, places: Places) -> Bool {
   match chance {
-    :certain | :eliminated => true
-    :untried => trials.is_empty()
+    :certain | :eliminated | :too_few_trials => true
     :estimated(estimate) => {
       estimate.trials == trials.size
         and estimate.hits == trials.count(trial => trial.has_finish(team, places))
@@ -58,7 +60,8 @@ pub fn Odds.chance(self, team: TeamId, places: Places) -> Chance {
   spec worst = @possible_places[team].last
   claim (result is :certain) == (places.first <= best and worst <= places.last)
   claim if result is :eliminated { worst < places.first or places.last < best }
-  claim if result is :untried { @tally.trials == 0 }
+  claim (result is :too_few_trials)
+    == (not @settles(team, places) and @tally.trials < @least_trials)
   claim if result is :estimated(estimate) {
     estimate.hits == @tally.hits(team, places) and estimate.trials == @tally.trials
   }
@@ -77,6 +80,6 @@ pub fn Odds.chance(self, team: TeamId, places: Places) -> Chance {
   possible = @possible_places[team]
   if places.first <= possible.first and possible.last <= places.last { return :certain }
   if possible.last < places.first or places.last < possible.first { return :eliminated }
-  if @tally.trials == 0 { return :untried }
+  if @tally.trials < @least_trials { return :too_few_trials }
   :estimated(Estimate { hits: @tally.hits(team, places), trials: @tally.trials })
 }

@@ -1,7 +1,9 @@
 import ./samples { every_ending, finished, league_of, live, random_league }
 import ./trials
 
-fn odds_of(league: League) -> Odds { Odds.new(league, trials.run(league, 50, 1).overall) }
+fn odds_of(league: League) -> Odds {
+  Odds.new(league, trials.run(league, 50, 1).overall, least_trials: 1)
+}
 
 fn title_chances(league: League) -> List<Text> {
   odds = odds_of(league)

@@ -1,7 +1,7 @@
 // Lays the odds out for a terminal.
 import printf
 import unicode
-import ./forecast { Forecast }
+import ./forecast { Forecast, least_trials_after_result }
 import ./league { League, Match, Outcome, Places, TeamId }
 import ./odds { Odds }
 import ./stakes
@@ -12,6 +12,7 @@ const places_per_line = 5
 const legend = """
   certain, eliminated: points bounds prove it.
   likely, unlikely: it happened in every trial or in none, but the bounds don't prove it.
+  too few trials: fewer than {least_trials_after_result} trials had that result.
   Swing: how many percentage points the final score will move the chance, on average.
   """
 

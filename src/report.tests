@@ -154,7 +154,7 @@ test "every chance in a report is the forecast's own figure" (seed: u32, sent_of
     }
   }
 
-  forecast = Forecast.new(league, 200, seed)
+  forecast = Forecast.new(league, 600, seed)
   var sections = sections_of(text(forecast))
   if not forecast.today.is_empty() {
     expect sections.remove(1)[1..] == forecast.today.map(today => {

@@ -2,6 +2,8 @@
 import ./league { Places, Result, TeamId }
 import ./standings { fills_each_place_once }
 
+pub type TrialCount = Int where it >= 1
+
 // One way that the season could end: a result for each match, and the teams from first to last.
 pub data Trial { results: List<Result>, order: List<TeamId> }
 

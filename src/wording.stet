@@ -17,7 +17,9 @@ pub proof fn words_match_the_trials(forecast: Forecast, team: TeamId, places: Pl
 
   spec played = forecast.odds.tally.counted
   claim if forecast.odds.chance(team, places) returns shown {
-    if shown.text() returns word { is_fair_word(word, played, team, places) }
+    if shown.text() returns word {
+      word != "too few trials" and is_fair_word(word, played, team, places)
+    }
   }
 
   if forecast.odds.chance(team, places) returns shown {
@@ -25,7 +27,8 @@ pub proof fn words_match_the_trials(forecast: Forecast, team: TeamId, places: Pl
   }
 }
 
-// The same under "If home win" and the like, of the trials that had that outcome, if any did.
+// The same under "If home win" and the like, of the trials that had that outcome, unless they
+// were too few.
 pub proof fn words_after_an_outcome_match_its_trials(
   forecast: Forecast,
   number: Int,
@@ -44,7 +47,13 @@ pub proof fn words_after_an_outcome_match_its_trials(
   require not played.is_empty()
 
   claim if today.chance_after(outcome, team, places) returns shown {
-    if shown.text() returns word { is_fair_word(word, played, team, places) }
+    if shown.text() returns word {
+      if word == "too few trials" {
+        played.size < 100
+      } else {
+        is_fair_word(word, played, team, places)
+      }
+    }
   }
 
   if today.chance_after(outcome, team, places) returns shown {
@@ -65,7 +74,9 @@ proof fn is_worded_fairly(
       and odds.survives(chance, team, places, trial.order)
   }
 
-  claim if chance.text() returns word { is_fair_word(word, played, team, places) }
+  claim if chance.text() returns word {
+    chance is :too_few_trials or is_fair_word(word, played, team, places)
+  }
 
   prove every trial in played { trial.order.has(team) } by { has_every_team(trial.order) }
 }
