@@ -1,15 +1,13 @@
 # Notes
 
 ## Open questions about the spec
-- **Should a finished season that a tiebreaker decides say "certain"?** The spec allows the label only when points bounds prove it, so teams that end level on points are "likely" and "unlikely", even with nothing left to play.
-- **What does "matter most" mean?** Here it's how far a match's final score is expected to move a team's chances. A match that's all but over matters little, however big it was at kick-off.
-- **How much do the score and a dismissal change a scoring rate?** The spec gives no numbers. The defaults are round figures that weren't fitted to any data, and a snapshot can replace them.
+None.
 
 ## Rules that must always hold
 1. Every trial fills each place exactly once.
 2. Goals already scored never change.
 3. A team is called certain or eliminated only when points bounds prove it, so no later result can make the label false.
-4. A result that merely never appeared in the trials is shown as unlikely, never as impossible, and one that always appeared is never shown as certain for that reason.
+4. A result that merely never appeared in the trials is shown as unlikely, never as impossible, and one that always appeared is never shown as certain for that reason. After a result that too few trials had, rule 8 shows neither "unlikely" nor "likely".
 5. More points always finish higher, and teams level on points are separated by the league's tiebreakers, in the league's order.
 6. The same snapshot and options always give the same odds.
 7. No odds are printed unless every team has exactly the number of matches that the snapshot says it should.
@@ -18,10 +16,13 @@
 ## Other rules
 - A live match can end in any way for the bounds, whatever its score and minute.
 - The bounds compare two teams at a time. A place that's out of reach only because rivals still play each other is "unlikely".
+- Teams that end level on points are "likely" and "unlikely" even with nothing left to play, since a tiebreaker isn't a points bound.
+- The default factors are round figures that weren't fitted to any data.
 - A match has 90 minutes and 5 added ones, unless the added time is given. A live match always has at least one minute left.
 - A side scores at most once a minute, and a snapshot whose adjusted rates ask for more is refused. Trials dismiss no more players, and the size of a lead doesn't change its factor.
 - Head-to-head tiebreakers that are listed in a row share one mini table. Points adjustments don't count in it.
 - Teams that no tiebreaker separates draw lots in each trial. In the table as it stands, they keep the snapshot's order.
+- A match matters by how far it's expected to move a team's chance, so one that's all but over matters little, however big it was at kick-off.
 - Up to three matches are listed for a team: first those that move its chance of a zone, and then those that only move its chance of a "Top N" finish, each group by swing. A swing under 0.1 points, or one that sampling noise could explain, is left out, so more trials can reveal more matches.
 - A swing uses all the trials, even those of a result whose chance reads "too few trials". So a listed match may have no percentage in its row.
 - A swing counts only who wins, unless the trials show, beyond sampling noise, that the goals matter too.
