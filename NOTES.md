@@ -12,6 +12,9 @@ None.
 6. The same snapshot and options always give the same odds.
 7. No odds are printed unless every team has exactly the number of matches that the snapshot says it should.
 8. A chance after a result is either proved by points bounds, or rests on at least 100 trials that had that result, or reads "too few trials". It reads so in no other case.
+9. After any events, the odds are exactly those of a fresh run, with the same trials and seed, on the snapshot as they left it. A refused line changes nothing.
+10. No event takes away a goal or changes a finished match.
+11. Once a team's chance of a place or zone is certain or eliminated, it stays so for the rest of the run.
 
 ## Other rules
 - A live match can end in any way for the bounds, whatever its score and minute.
@@ -29,3 +32,8 @@ None.
 - A percentage is never rounded to 0 or 100. It's shown as "<0.1%" or ">99.9%".
 - `matches_per_team` is required even when every team has its own `matches`. A `matches` of null counts as left out.
 - Team names are matched without regard to case. A snapshot is refused if it has an unknown field, a team in two live matches, or more than four players dismissed from one side.
+- A line of events that has only whitespace is blank. One that isn't UTF-8 is refused like any other malformed line.
+- A late `clock` still sets the added time. An `added_minutes` of null counts as left out, so the time that was given stays.
+- A `goal` or a `full_time` may raise both sides' totals, by any number. A `clock` that changes nothing still gets an update.
+- The events are opened before the snapshot is read, so if both are wrong the exit code is 2. A folder counts as a file that can't be opened.
+- If reading the events fails partway, the run stops there with 2. If an update can't be written, it stops with 3.
