@@ -7,16 +7,16 @@ import system
 import ./feed
 import ./forecast { Forecast }
 import ./report
-import ./snapshot
+import ./snapshot { Snapshot }
 import ./tally { TrialCount }
 
-// Odds are only laid out for a league that `parse` accepted, and so whose schedule was checked.
+// Odds are only laid out for a league that `to_league` accepted, and so whose schedule was checked.
 claim before report.text(forecast) {
-  any snapshot.parse(_) returned league { identical(forecast.odds.league, league) }
+  any Snapshot.to_league(_) returned league { identical(forecast.odds.league, league) }
 }
 
 claim before feed.text(forecast) {
-  any snapshot.parse(_) returned league { identical(forecast.odds.league, league) }
+  any Snapshot.to_league(_) returned league { identical(forecast.odds.league, league) }
 }
 
 // Plays out the rest of a season many times, and prints each team's chance of each place.
@@ -41,8 +41,8 @@ fn report_error(exit_code: u8, message: Str) -> u8 {
 fn main() -> u8 {
   options = cli.read<Options>("league-odds") catch e { return cli.report(e) }
   input = read_input(options.file) catch e { return report_error(2, "{e}") }
-  league = snapshot.parse(input) catch e {
-    return report_error(1, if e.path.is_empty() { e.reason } else { "{e.path}: {e.reason}" })
+  league = snapshot.decode<Snapshot>(input).to_league() catch e {
+    return report_error(1, e.message())
   }
 
   forecast = Forecast.new(league, options.trials, options.seed)

@@ -286,7 +286,7 @@ test "a damaged snapshot is refused or reported, without a panic" (position: u16
   var input = copy last_day
   index = Int(position) % input.size
   if new_byte is some(byte) { input[index] = byte } else { input.truncate(index) }
-  league = snapshot.parse(input) catch _ { return }
+  league = snapshot.decode<Snapshot>(input).to_league() catch _ { return }
   expect report.text(Forecast.new(league, 3, 1)).contains("Pts")
 }
 

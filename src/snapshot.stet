@@ -10,7 +10,12 @@ import ./play
 // `path` is where the mistake is in the JSON, such as `results[3].home`.
 pub data Invalid { path: Text, reason: Text }
 
-data Snapshot {
+pub fn Invalid.message(self) -> Text {
+  if @path.is_empty() { @reason } else { "{@path}: {@reason}" }
+}
+
+// The league as the provider wrote it, which `to_league` checks.
+pub data Snapshot {
   teams: List<Team>,
   tiebreakers: List<Tiebreaker>,
   reapply_head_to_head: Bool = false,
@@ -25,11 +30,11 @@ data Snapshot {
 
 Snapshot is Json
 
-data ZoneEntry { name: Text, places: (Int, Int) }
-data ResultEntry { home: Text, away: Text, score: (u16, u16) }
-data FixtureEntry { home: Text, away: Text, today: Bool = false }
+pub data ZoneEntry { name: Text, places: (Int, Int) }
+pub data ResultEntry { home: Text, away: Text, score: (u16, u16) }
+pub data FixtureEntry { home: Text, away: Text, today: Bool = false }
 
-data LiveEntry {
+pub data LiveEntry {
   home: Text,
   away: Text,
   score: (u16, u16),
@@ -46,36 +51,33 @@ spec fn Snapshot.is_filled_by(self, matches: [Match]) -> Bool {
   }
 }
 
-fn decode(source: [u8]) -> Snapshot {
-  json.decode_strict<Snapshot>(source, accepts_non_finite: false) catch e {
+pub fn decode<T: Json + Owned>(source: [u8]) -> T uses nothing {
+  json.decode_strict<T>(source, accepts_non_finite: false) catch e {
     fail Invalid { path: e.path, reason: "{e.reason}" }
   }
 }
 
-pub fn parse(source: [u8]) -> League uses nothing {
+pub fn Snapshot.to_league(self) -> League uses nothing {
   claim if succeeds {
-    decode(source) returns given
-      and identical(result.teams, given.teams)
-      and given.is_filled_by(result.matches)
+    identical(result.teams, @teams) and @is_filled_by(result.matches)
   }
 
-  snapshot = decode(source)
-  if snapshot.teams.size < 2 {
+  if @teams.size < 2 {
     fail Invalid { path: "teams", reason: "needs at least two teams" }
   }
 
-  check_tiebreakers(snapshot.tiebreakers)
-  matches = read_matches(snapshot, Roster.of(snapshot.teams))
-  check_schedule(snapshot, matches)
+  check_tiebreakers(@tiebreakers)
+  matches = read_matches(self, Roster.of(@teams))
+  check_schedule(self, matches)
 
   league = League {
-    teams: snapshot.teams,
+    teams: @teams,
     matches,
-    zones: read_zones(snapshot.zones, snapshot.teams.size),
-    points: snapshot.points,
-    tiebreakers: snapshot.tiebreakers,
-    reapply_head_to_head: snapshot.reapply_head_to_head,
-    factors: snapshot.factors,
+    zones: read_zones(@zones, @teams.size),
+    points: @points,
+    tiebreakers: @tiebreakers,
+    reapply_head_to_head: @reapply_head_to_head,
+    factors: @factors,
   }
 
   check_rates(league)

@@ -21,6 +21,8 @@ const sample = """
   }
   """
 
+fn parse(source: Str) -> League { decode<Snapshot>(source).to_league() }
+
 fn verdict(source: Str) -> Text {
   _ = parse(source) catch e { return "{e.path}: {e.reason}" }
   "accepted"
