@@ -1,0 +1,106 @@
+const sample = """
+  \{
+    "teams": [], "tiebreakers": [], "zones": [], "matches_per_team": 0,
+    "results": [\{"home": "Birch", "away": "Ash", "score": [0, 0]}],
+    "live": [
+      \{"home": "Ash", "away": "Birch", "score": [2, 1], "minute": 60, "dismissed": [1, 1]},
+      \{"home": "Cedar", "away": "Deal", "score": [0, 0], "minute": 10}
+    ],
+    "fixtures": [
+      \{"home": "Elm", "away": "Fir"},
+      \{"home": "Elm", "away": "Fir", "today": true},
+      \{"home": "Fir", "away": "Elm"},
+      \{"home": "Elm", "away": "Fir", "today": true}
+    ]
+  }
+  """
+
+fn opening() -> Snapshot { snapshot.decode<Snapshot>(sample) }
+
+fn line(event: Str, fields: Str, home: Str = "Ash", away: Str = "Birch") -> Text {
+  rest = if fields.is_empty() { "" } else { ", {fields}" }
+  "\{\"event\": \"{event}\", \"home\": \"{home}\", \"away\": \"{away}\"{rest}}"
+}
+
+fn after(lines: [Text]) -> Snapshot {
+  var state = opening()
+  for text in lines { _ = parse(text).apply_to(edit state) }
+  state
+}
+
+fn refusal(text: Text) -> Text {
+  _ = after([text]) catch e { return e.message() }
+  "accepted"
+}
+
+test "a kick-off moves the first such fixture today to the end of the live matches" {
+  var expected = opening()
+  expected.fixtures.remove(1)
+  expected.live.push(LiveEntry { home: "Elm", away: "Fir", score: (0, 0), minute: 0 })
+  expect after([line("kick_off", "", " ELM", "fir")]) == expected
+}
+
+test "full time moves the match to the end of the results, with any goals that were missed" {
+  (home, away) = each((u16(2), u16(1)), (4, 3))
+  var expected = opening()
+  expected.live.remove(0)
+  expected.results.push(ResultEntry { home: "Ash", away: "Birch", score: (home, away) })
+  expect after([line("full_time", "\"score\": [{home}, {away}]")]) == expected
+}
+
+test "a goal or a dismissal sets its totals, and a late one leaves the minute alone" {
+  (sent, kept) = each((70, u8(70)), (60, 60), (50, 60))
+  var scored = opening(), sent_off = opening()
+  scored.live[0] = LiveEntry { ..scored.live[0], minute: kept, score: (3, 3) }
+  sent_off.live[0] = LiveEntry { ..sent_off.live[0], minute: kept, dismissed: (1, 4) }
+  expect after([line("goal", "\"minute\": {sent}, \"score\": [3, 3]", "ASH", "birch")]) == scored
+  expect after([line("dismissal", "\"minute\": {sent}, \"dismissed\": [1, 4]")]) == sent_off
+}
+
+test "added time stays until it's given again, even by a late event" {
+  (fields, minute, added) = each(
+    (`"minute": 92`, u8(92), u8(8)),
+    (`"minute": 92, "added_minutes": null`, 92, 8),
+    (`"minute": 89, "added_minutes": 0`, 90, 0),
+  )
+
+  var expected = opening()
+  expected.live[0] = LiveEntry { ..expected.live[0], minute, added_minutes: added }
+  announced = line("clock", `"minute": 90, "added_minutes": 8`)
+  expect after([announced, line("clock", fields)]) == expected
+}
+
+test "no total may fall, and a goal or a dismissal has to raise one" {
+  expect refusal(line("goal", `"minute": 70, "score": [2, 1]`)) == "score: is already 2-1"
+  expect refusal(line("goal", `"minute": 70, "score": [1, 5]`))
+    == "score: can't fall from 2-1 to 1-5"
+  expect refusal(line("full_time", `"score": [5, 0]`)) == "score: can't fall from 2-1 to 5-0"
+  expect refusal(line("dismissal", `"minute": 70, "dismissed": [1, 1]`))
+    == "dismissed: is already 1-1"
+  expect refusal(line("dismissal", `"minute": 70, "dismissed": [3, 0]`))
+    == "dismissed: can't fall from 1-1 to 3-0"
+}
+
+test "a kick-off needs a fixture today, and the other events a live match" {
+  expect refusal(line("kick_off", "")) == "Ash v Birch isn't one of today's fixtures"
+  expect refusal(line("kick_off", "", "Fir", "Elm")) == "Fir v Elm isn't one of today's fixtures"
+  (home, away) = each(("Birch", "Ash"), ("Elm", "Fir"), ("Ash", "Deal"), ("Oak", "Birch"))
+  (event, fields) = each(("clock", `"minute": 70`), ("full_time", `"score": [9, 9]`))
+  expect refusal(line(event, fields, home, away)) == "{home} v {away} isn't live"
+}
+
+test "an event has just its own fields, with values that a snapshot could have" {
+  expect refusal(`{"event": "goal"`) == "must be JSON, but ends too soon"
+  expect refusal(`{"home": "Ash", "away": "Birch"}`) == "event: is needed"
+  expect refusal(line("corner", "")).starts_with("event: must be kick_off")
+  expect refusal(line("goal", `"score": [3, 1]`)) == "minute: is needed"
+  expect refusal(line("clock", `"minute": 256`)) == "minute: must be 0 to 255"
+  expect refusal(line("full_time", `"score": [65536, 1]`)).starts_with("score[0]")
+  expect refusal(line("dismissal", `"minute": 70, "dismissed": [1, 5]`)).starts_with("dismissed[1]")
+  expect refusal(line("full_time", `"score": [2, 1], "minute": 95`)).starts_with("minute")
+}
+
+test "the reason for an extra field has no line number of its own" {
+  expect refusal(line("kick_off", `"minute": 0`, "Elm", "Fir"))
+    == "minute: the name at column 53 isn't allowed here"
+}
