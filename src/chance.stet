@@ -5,6 +5,8 @@ pub data Estimate { hits: Size, trials: Size } where hits <= trials and trials >
 
 pub fn Estimate.fraction(self) -> F64 { F64(@hits) / F64(@trials) }
 
+pub fn Estimate.is_percentage(self) -> Bool { 0 < @hits < @trials }
+
 // Never says 0% or 100%, even by rounding.
 pub fn Estimate.text(self) -> Text {
   if @hits == 0 { return "unlikely" }

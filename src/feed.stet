@@ -26,7 +26,7 @@ data ChanceEntry { label: Text, probability: F64? }
 
 fn chance_entry(chance: Chance) -> ChanceEntry {
   var entry = ChanceEntry { label: chance.text(), probability: none }
-  if chance is :estimated(estimate) and 0 < estimate.hits < estimate.trials {
+  if chance is :estimated(estimate) and estimate.is_percentage() {
     entry.probability = estimate.fraction()
   }
 
