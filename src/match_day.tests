@@ -1,0 +1,175 @@
+import json
+import random { Rng }
+import ./forecast { Forecast }
+import ./league { Places }
+import ./samples { league_of }
+import ./snapshot { FixtureEntry, Invalid, LiveEntry, ResultEntry, ZoneEntry }
+
+// A league in which every match is still to be played today.
+fn all_today(team_count: u8, pairs: [(Int, Int)]) -> Snapshot {
+  var teams = league_of(team_count).teams
+  for id in 0..teams.size {
+    teams[id].matches = pairs.count(pair => pair.0 == id or pair.1 == id)
+  }
+
+  Snapshot {
+    teams,
+    tiebreakers: [:goal_difference],
+    zones: [ZoneEntry { name: "Top two", places: (1, 2) }],
+    matches_per_team: 0,
+    fixtures: pairs.map(((home, away)) => {
+      FixtureEntry { home: teams[home].name, away: teams[away].name, today: true }
+    }),
+  }
+}
+
+fn MatchDay.follow(edit self, line: Str) -> Match { @apply(events.parse(line)) }
+
+test "an event that would make a refused snapshot changes nothing" {
+  var opening = all_today(3, [(0, 1), (2, 0)])
+  opening.teams[0].scoring_rate = 70.0
+  var day = MatchDay.new(opening)
+  _ = day.follow(`{"event": "kick_off", "home": "A", "away": "B"}`)
+  before = copy day
+  expect day.follow(`{"event": "kick_off", "home": "C", "away": "A"}`) fails Invalid {
+    reason: "A is already playing",
+    ..,
+  }
+
+  expect day.follow(
+    `{"event": "dismissal", "home": "A", "away": "B", "minute": 9, "dismissed": [0, 1]}`
+  ) fails Invalid { path: "teams[0].scoring_rate", .. }
+  expect day == before
+}
+
+type Kind = kick_off | clock | goal | dismissal | full_time
+
+// An event for the model. `totals` is its score or its dismissals.
+data Sent { kind: Kind, home: Text, away: Text, minute: u8, added: u8?, totals: (Int, Int) }
+
+fn Sent.line(self) -> Text {
+  var line =
+    json.object().put("event", @kind.name).put("home", @home.lower_ascii()).put("away", @away)
+  if @kind is :clock | :goal | :dismissal { line = line.put("minute", @minute) }
+  if @kind is :clock and @added is some(added) { line = line.put("added_minutes", added) }
+  if @kind is :goal | :full_time { line = line.put("score", @totals) }
+  if @kind is :dismissal { line = line.put("dismissed", @totals) }
+  line.finish()
+}
+
+// A plain model of a provider who edits the snapshot by hand. It's none if the event is refused.
+fn edited_by_hand(take given: Snapshot, sent: Sent) -> Snapshot? {
+  (home, away) = (sent.home, sent.away)
+  if sent.kind is :kick_off {
+    given.fixtures.remove(try given.fixtures.find(FixtureEntry { home, away, today: true }))
+    if given.live.any(game => [game.home, game.away].any(team => team == home or team == away)) {
+      return none
+    }
+
+    given.live.push(LiveEntry { home, away, score: (0, 0), minute: 0 })
+    return given
+  }
+
+  at = try given.live.find_where(game => game.home == home and game.away == away)
+  var game = given.live[at]
+  had: (Int, Int) = if sent.kind is :dismissal {
+    game.dismissed
+  } else {
+    (Int(game.score.0), Int(game.score.1))
+  }
+
+  rises = [sent.totals.0 - had.0, sent.totals.1 - had.1]
+  if sent.kind is not :clock and rises.any(rise => rise < 0) { return none }
+  if sent.kind is :goal | :dismissal and rises.sum() == 0 { return none }
+  if sent.kind is :dismissal and max(sent.totals.0, sent.totals.1) > 4 { return none }
+
+  if sent.minute > game.minute { game.minute = sent.minute }
+  if sent.kind is :clock and sent.added is not none { game.added_minutes = sent.added }
+  if sent.kind is :goal | :full_time { game.score = (u16(sent.totals.0), u16(sent.totals.1)) }
+  if sent.kind is :dismissal { game.dismissed = (sent.totals.0, sent.totals.1) }
+  given.live[at] = game
+  if sent.kind is :full_time {
+    given.results.push(ResultEntry { home, away, score: given.live.remove(at).score })
+  }
+
+  given
+}
+
+fn random_opening(edit rng: Rng) -> Snapshot {
+  team_count = rng.between(2, 6)
+  var opening = all_today(
+    u8(team_count),
+    List.filled_by(rng.between(1, 8), _ => {
+      home = rng.below(team_count)
+      (home, (home + rng.between(1, team_count - 1)) % team_count)
+    }),
+  )
+
+  opening.points = samples.random_league(u32(rng.below(1000))).points
+  for edit team in opening.teams { team.points_adjustment = i32(rng.between(-4, 2)) }
+  for edit game in opening.fixtures { game.today = rng.chance(0.8) }
+  opening
+}
+
+// Many of these are refused, for each of the reasons.
+fn random_events(opening: Snapshot, edit rng: Rng) -> List<Sent> {
+  List.filled_by(80, _ => {
+    game = opening.fixtures[rng.below(opening.fixtures.size)]
+    Sent {
+      kind: Kind.all[rng.below(Kind.all.size)],
+      home: game.home,
+      away: game.away,
+      minute: u8(rng.below(100)),
+      added: if rng.chance(0.5) { u8(rng.below(10)) } else { none },
+      totals: (rng.below(6), rng.below(6)),
+    }
+  })
+}
+
+test "after any events, the league is that of a snapshot that was edited by hand" (seed: u32) {
+  var rng = random.new(seed)
+  var model = random_opening(edit rng)
+  var day = MatchDay.new(model)
+  for sent in random_events(model, edit rng) {
+    if edited_by_hand(model, sent) is some(edited) {
+      model = edited
+      game = day.follow(sent.line())
+      expect model.teams[game.home].name == sent.home and model.teams[game.away].name == sent.away
+      expect if sent.kind is :full_time { game.state is :finished } else { game.state is :live(_) }
+      if sent.kind is :goal | :full_time {
+        expect (game.score.home, game.score.away) == sent.totals
+      }
+    } else {
+      expect day.follow(sent.line()) fails Invalid { .. }
+    }
+
+    expect day.snapshot == model and day.league == model.to_league()
+  }
+}
+
+// Each team's chances of a place or a zone that are certain or eliminated.
+fn settled_labels(league: League) -> Set<Text> {
+  odds = Forecast.new(league, 1, 1).odds
+  targets = league.team_ids().map(at => Places.only(at + 1)) + league.zones.map(zone => zone.places)
+  var labels = Set<Text>()
+  for team in league.team_ids() {
+    for places in targets {
+      chance = odds.chance(team, places)
+      if chance is :certain | :eliminated { labels.add("{team} {places} {chance.text()}") }
+    }
+  }
+
+  labels
+}
+
+test "what's certain or eliminated stays so" (seed: u32) {
+  var rng = random.new(seed)
+  var day = MatchDay.new(random_opening(edit rng))
+  var settled = settled_labels(day.league)
+  for sent in random_events(day.snapshot, edit rng) {
+    _ = day.follow(sent.line()) catch _ { continue }
+    now = settled_labels(day.league)
+    expect now.has_all(settled)
+    settled = now
+  }
+}
