@@ -1,13 +1,16 @@
-// league-odds [SNAPSHOT] [--trials N] [--seed N] [--json]
+// league-odds [SNAPSHOT] [--events FILE] [--trials N] [--seed N] [--json]
 //
 // Reads a league from the named file, or from standard input if there's none, and prints its odds.
+// With --events, it goes on to print an update for each event.
 import cli
 import io
 import system
 import ./feed
 import ./forecast { Forecast }
+import ./match_day { MatchDay }
+import ./moves { Listed }
 import ./report
-import ./snapshot { Snapshot }
+import ./snapshot { Invalid, Snapshot }
 import ./tally { TrialCount }
 
 // Odds are only laid out for a league that `to_league` accepted, and so whose schedule was checked.
@@ -21,16 +24,32 @@ claim before feed.text(forecast) {
 
 // Plays out the rest of a season many times, and prints each team's chance of each place.
 data Options {
-  file: cli.FileOrDash?,        // the league as JSON, which is otherwise read from standard input
+  file: cli.FileOrDash?,  // the league as JSON, which is otherwise read from standard input
+  // then print an update for each event in FILE, where - is standard input
+  events: cli.FileOrDash?,
   trials: TrialCount = 20_000,  // how many times to play out the season
   seed: Int = 1,                // chooses the random numbers, so the same seed gives the same odds
   json: Bool,                   // print JSON in place of tables
 }
 
-Options is cli.Cli { file as "SNAPSHOT" }
+Options is cli.Cli { file as "SNAPSHOT", events as "--events FILE" }
 
-fn read_input(file: cli.FileOrDash?) -> List<u8> {
-  io.reader_or_stdin(if file is some(named) { named.path() } else { none }).read_all()
+// It's none for standard input.
+fn Options.snapshot_path(self) -> Path? { (try @file).path() }
+
+fn open_events(file: cli.FileOrDash) -> io.Reader {
+  // A folder would open, and only fail when it's read, after the odds were printed.
+  if file.path() is some(path) and io.stat(path)?.kind == :folder {
+    fail io.error(path, :is_folder)
+  }
+
+  io.reader_or_stdin(file.path())
+}
+
+data LostOutput { cause: io.Error }
+
+fn print(output: Str) {
+  io.with_stdout(add => add(output)) catch e { fail LostOutput { cause: e } }
 }
 
 // Prints the message on standard error, with any control characters escaped, and returns the code.
@@ -38,18 +57,52 @@ fn report_error(exit_code: u8, message: Str) -> u8 {
   io.report(exit_code, "league-odds: {system.unquoted_line(message)}")
 }
 
+fn print_opening(day: MatchDay, options: Options) -> Listed {
+  forecast = Forecast.new(day.league, options.trials, options.seed)
+  print(if options.json { feed.text(forecast) } else { report.text(forecast) })
+  Listed.new(forecast.odds)
+}
+
+// Prints an update for each event, and returns the exit code.
+fn follow(take input: io.Reader, take day: MatchDay, take listed: Listed, options: Options) -> u8 {
+  var line_number = 0, exit_code: u8 = 0
+  while input.read_line() is some(line) {
+    line_number += 1
+    if line.trim().is_empty() { continue }
+    (change, game) = day.follow(line) catch e {
+      exit_code = report_error(1, "line {line_number}: {e.message()}")
+      continue
+    }
+
+    forecast = Forecast.new(day.league, options.trials, options.seed)
+    moves = listed.move_to(forecast.odds)
+    print(report.update(day.league, change, game, moves))
+  }
+
+  exit_code
+}
+
+fn run(options: Options) -> u8 {
+  event_input = options.events.map(file => open_events(file))
+  day = MatchDay.new(
+    snapshot.decode<Snapshot>(io.reader_or_stdin(options.snapshot_path()).read_all())
+  )
+  listed = print_opening(day, options)
+  input = take event_input else return 0
+  follow(input, day, listed, options)
+}
+
 fn main() -> u8 {
   options = cli.read<Options>("league-odds") catch e { return cli.report(e) }
-  input = read_input(options.file) catch e { return report_error(2, "{e}") }
-  league = snapshot.decode<Snapshot>(input).to_league() catch e {
-    return report_error(1, e.message())
+  if options.events is some(file) and file.path() is none and options.snapshot_path() is none {
+    return report_error(2, "the snapshot and the events can't both be standard input")
   }
 
-  forecast = Forecast.new(league, options.trials, options.seed)
-  output = if options.json { feed.text(forecast) } else { report.text(forecast) }
-  io.with_stdout(add => add(output)) catch e {
-    return report_error(3, "the output is incomplete: {e.text()}")
+  run(options) catch e {
+    match e {
+      Invalid(mistake) => report_error(1, mistake.message())
+      io.Error(cause) => report_error(2, "{cause}")
+      LostOutput(lost) => report_error(3, "the output is incomplete: {lost.cause.text()}")
+    }
   }
-
-  0
 }

@@ -1,5 +1,5 @@
 // These tests run the real main on a simulated machine.
-import server/scenarios { CommandResult, run_command, start_command }
+import server/scenarios { CommandResult, run_command, start_command, write_file }
 
 const last_day: [u8] = embed "../examples/last-day.json"
 
@@ -295,5 +295,327 @@ test "a reader that goes away ends the tool with 141" with scenarios {
     process = start_command("league.json --trials 100")
     process.close_output()
     expect process.wait_for_exit(1m) == 141
+  })
+}
+
+const last_day_events: [u8] = embed "../examples/last-day-events.jsonl"
+
+// Follows the events, and returns the result without its opening report, which has to be the one
+// that a run without events prints.
+fn updates(league: [u8], events: [u8], options: Str = "") -> CommandResult {
+  write_file("league.json", league)
+  write_file("day.jsonl", events)
+  opening = run_command("league.json {options}").stdout
+  followed = run_command("--events day.jsonl league.json {options}")
+  expect followed.stdout.starts_with(opening)
+  CommandResult { ..followed, stdout: followed.stdout.trim_prefix(opening) }
+}
+
+// A season of one match, between Ash and Birch.
+fn one_match(listed: Str) -> Text {
+  """
+    \{
+      "teams": [\{"name": "Ash", "scoring_rate": 1.5}, \{"name": "Birch", "scoring_rate": 1.2}],
+      "tiebreakers": ["goal_difference"],
+      "zones": [\{"name": "Title", "places": [1, 1]}],
+      "matches_per_team": 1,
+      {listed}
+    }
+    """
+}
+
+const not_started = one_match(`"fixtures": [{"home": "Ash", "away": "Birch", "today": true}]`)
+const kick_off = `{"event": "kick_off", "home": "Ash", "away": "Birch"}`
+
+test "each event gets a heading and its moves" with scenarios {
+  with_tool(() => {
+    stdout = """
+
+      Goal: Ashford 2-1 Dunmere, 78'
+        Ashford, Title: 52.2% -> 94.2%
+        Brookley, Title: 47.8% -> 5.8%
+        Carwick, Relegation: 47.8% -> 5.8%
+        Dunmere, Relegation: 52.2% -> 94.2%
+
+      Dismissal: Brookley 1-0 Carwick, 80'
+
+      Clock: Ashford 2-1 Dunmere, 90'
+        Ashford, Title: 94.2% -> 96.4%
+        Brookley, Title: 5.8% -> 3.6%
+        Carwick, Relegation: 5.8% -> 3.6%
+        Dunmere, Relegation: 94.2% -> 96.4%
+
+      Goal: Ashford 2-2 Dunmere, 92'
+        Ashford, Title: 96.4% -> 27.7%
+        Brookley, Title: 3.6% -> 72.3%
+        Carwick, Relegation: 3.6% -> 72.3%
+        Dunmere, Relegation: 96.4% -> 27.7%
+
+      Full time: Brookley 1-0 Carwick
+        Ashford, Title: 27.7% -> 13.6%
+        Brookley, Title: 72.3% -> 86.4%
+        Carwick, Relegation: 72.3% -> 86.4%
+        Dunmere, Relegation: 27.7% -> 13.6%
+
+      Full time: Ashford 2-2 Dunmere
+        Ashford, Title: 13.6% -> eliminated
+        Brookley, Title: 86.4% -> certain
+        Carwick, Relegation: 86.4% -> certain
+        Dunmere, Relegation: 13.6% -> eliminated
+
+      """
+    expect updates(last_day, last_day_events) == CommandResult { stdout }
+  })
+}
+
+test "a refused line gets its number and reason, and the run goes on" with scenarios {
+  with_tool(() => {
+    events = """
+      \{"event": "goal", "home": "Ashford", "away": "Dunmere", "minute": 78, "score": [2, 1]}
+      \{"event": "goal", "home": "Ashford", "away": "Dunmere", "minute": 94, "score": [2, 1]}
+      \{"event": "goal", "home": "Ashford", "away": "Dunmere", "minute": 94, "score": [1, 3]}
+      \{"event": "full_time", "home": "Brookley", "away": "Carwick", "score": [0, 0]}
+      \{"event":"goal"
+      \{"event": "clock", "home": "Ashford", "away": "Dunmere", "minute": 94, "score": [2, 1]}
+      \{"event": "clock", "home": "Dunmere", "away": "Ashford", "minute": 94}
+      \{"event": "clock", "home": "Ashford", "away": "Dunmere", "minute": 79}
+      \{"event": "full_time", "home": "Ashford", "away": "Dunmere", "score": [2, 1]}
+      \{"event": "goal", "home": "Ashford", "away": "Dunmere", "minute": 95, "score": [2, 2]}
+      """
+    stdout = """
+
+      Goal: Ashford 2-1 Dunmere, 78'
+        Ashford, Title: 52.2% -> 94.2%
+        Brookley, Title: 47.8% -> 5.8%
+        Carwick, Relegation: 47.8% -> 5.8%
+        Dunmere, Relegation: 52.2% -> 94.2%
+
+      Clock: Ashford 2-1 Dunmere, 79'
+
+      Full time: Ashford 2-1 Dunmere
+        Ashford, Title: 94.2% -> certain
+        Brookley, Title: 5.8% -> eliminated
+        Carwick, Relegation: 5.8% -> unlikely
+        Dunmere, Relegation: 94.2% -> likely
+
+      """
+    stderr = """
+      league-odds: line 2: score: is already 2-1
+      league-odds: line 3: score: can't fall from 2-1 to 1-3
+      league-odds: line 4: score: can't fall from 1-0 to 0-0
+      league-odds: line 5: must be JSON, but ends too soon
+      league-odds: line 6: score: the name at column 72 isn't allowed here
+      league-odds: line 7: Dunmere v Ashford isn't live
+      league-odds: line 10: Ashford v Dunmere isn't live
+
+      """
+    expect updates(last_day, events) == CommandResult { exit_code: 1, stdout, stderr }
+  })
+}
+
+test "a late event counts, and its heading has the match's own names and minute" with scenarios {
+  with_tool(() => {
+    events = """
+      \{"event": "clock", "home": "Brookley", "away": "Carwick", "minute": 85}
+      \{"event": "goal", "home": "BROOKLEY", "away": "carwick", "minute": 83, "score": [1, 2]}
+      \{"event": "full_time", "home": "Ashford", "away": "Dunmere", "score": [1, 2]}
+      """
+    stdout = """
+
+      Clock: Brookley 1-0 Carwick, 85'
+        Ashford, Title: 52.7% -> 48.1%
+        Brookley, Title: 47.3% -> 51.9%
+        Carwick, Relegation: 47.3% -> 51.9%
+        Dunmere, Relegation: 52.7% -> 48.1%
+
+      Goal: Brookley 1-2 Carwick, 85'
+        Ashford, Title: 48.1% -> 98.3%
+        Brookley, Title: 51.9% -> 1.7%
+        Carwick, Relegation: 51.9% -> 1.7%
+        Dunmere, Relegation: 48.1% -> 98.3%
+
+      Full time: Ashford 1-2 Dunmere
+        Ashford, Title: 98.3% -> 84.5%
+        Brookley, Title: 1.7% -> 15.5%
+        Carwick, Relegation: 1.7% -> 15.5%
+        Dunmere, Relegation: 98.3% -> 84.5%
+
+      """
+    expect updates(last_day, events, "--seed 7") == CommandResult { stdout }
+  })
+}
+
+test "slow drift shows in the end" with scenarios {
+  with_tool(() => {
+    league = one_match(`"live": [{"home": "Ash", "away": "Birch", "score": [1, 0], "minute": 60}]`)
+    events = """
+      \{"event": "clock", "home": "Ash", "away": "Birch", "minute": 61}
+      \{"event": "clock", "home": "Ash", "away": "Birch", "minute": 62}
+      \{"event": "clock", "home": "Ash", "away": "Birch", "minute": 63}
+      \{"event": "clock", "home": "Ash", "away": "Birch", "minute": 64}
+      \{"event": "clock", "home": "Ash", "away": "Birch", "minute": 65}
+      \{"event": "clock", "home": "Ash", "away": "Birch", "minute": 66}
+      \{"event": "clock", "home": "Ash", "away": "Birch", "minute": 67}
+      \{"event": "clock", "home": "Ash", "away": "Birch", "minute": 68}
+      """
+    stdout = """
+
+      Clock: Ash 1-0 Birch, 61'
+
+      Clock: Ash 1-0 Birch, 62'
+
+      Clock: Ash 1-0 Birch, 63'
+
+      Clock: Ash 1-0 Birch, 64'
+
+      Clock: Ash 1-0 Birch, 65'
+        Ash, Title: 86.9% -> 88.0%
+        Birch, Title: 13.1% -> 12.1%
+
+      Clock: Ash 1-0 Birch, 66'
+
+      Clock: Ash 1-0 Birch, 67'
+
+      Clock: Ash 1-0 Birch, 68'
+
+      """
+    expect updates(league, events) == CommandResult { stdout }
+  })
+}
+
+test "a change between >99.9% and likely isn't listed" with scenarios {
+  with_tool(() => {
+    league = one_match(`"live": [{"home": "Ash", "away": "Birch", "score": [3, 0], "minute": 80}]`)
+    events = """
+      \{"event": "clock", "home": "Ash", "away": "Birch", "minute": 94}
+      \{"event": "goal", "home": "Ash", "away": "Birch", "minute": 94, "score": [3, 2]}
+      \{"event": "full_time", "home": "Ash", "away": "Birch", "score": [3, 2]}
+      """
+    stdout = """
+
+      Clock: Ash 3-0 Birch, 94'
+
+      Goal: Ash 3-2 Birch, 94'
+
+      Full time: Ash 3-2 Birch
+        Ash, Title: >99.9% -> certain
+        Birch, Title: <0.1% -> eliminated
+
+      """
+    expect updates(league, events) == CommandResult { stdout }
+  })
+}
+
+test "events keep to the snapshot's rules, and a move can be exactly one point" with scenarios {
+  with_tool(() => {
+    league = """
+      \{
+        "teams": [
+          \{"name": "Ash", "scoring_rate": 1.5},
+          \{"name": "Birch", "scoring_rate": 1.2},
+          \{"name": "Cedar", "scoring_rate": 1.0}
+        ],
+        "tiebreakers": ["goal_difference"],
+        "zones": [\{"name": "Title", "places": [1, 1]}],
+        "matches_per_team": 2,
+        "live": [\{"home": "Ash", "away": "Birch", "score": [1, 0], "minute": 80, "dismissed": [0, 4]}],
+        "fixtures": [\{"home": "Birch", "away": "Cedar"}, \{"home": "Cedar", "away": "Ash", "today": true}]
+      }
+      """
+    events = """
+      \{"event": "kick_off", "home": "Cedar", "away": "Ash"}
+      \{"event": "dismissal", "home": "Ash", "away": "Birch", "minute": 85, "dismissed": [0, 5]}
+      \{"event": "full_time", "home": "Ash", "away": "Birch", "score": [1, 0]}
+      \{"event": "kick_off", "home": "Birch", "away": "Cedar"}
+      \{"event": "kick_off", "home": "Cedar", "away": "Ash"}
+      \{"event": "clock", "home": "Cedar", "away": "Ash", "minute": 1}
+      \{"event": "clock", "home": "Cedar", "away": "Ash", "minute": 4}
+      \{"event": "clock", "home": "Cedar", "away": "Ash", "minute": 8}
+      \{"event": "clock", "home": "Cedar", "away": "Ash", "minute": 12}
+      """
+    stdout = """
+
+      Full time: Ash 1-0 Birch
+        Ash, Title: 77.0% -> 70.0%
+        Birch, Title: 5.0% -> 6.0%
+        Cedar, Title: 18.0% -> 24.0%
+
+      Kick-off: Cedar 0-0 Ash, 0'
+
+      Clock: Cedar 0-0 Ash, 1'
+
+      Clock: Cedar 0-0 Ash, 4'
+
+      Clock: Cedar 0-0 Ash, 8'
+        Ash, Title: 70.0% -> 71.0%
+        Birch, Title: 6.0% -> 5.0%
+
+      Clock: Cedar 0-0 Ash, 12'
+        Ash, Title: 71.0% -> 72.0%
+        Birch, Title: 5.0% -> 6.0%
+        Cedar, Title: 24.0% -> 22.0%
+
+      """
+    stderr = """
+      league-odds: line 1: live[1]: Ash is already playing
+      league-odds: line 2: dismissed[1]: must be 0 to 4
+      league-odds: line 4: Birch v Cedar isn't one of today's fixtures
+
+      """
+    expect updates(league, events, "--trials 100") == CommandResult { exit_code: 1, stdout, stderr }
+  })
+}
+
+test "blank lines are counted but skipped, and no line can stop the run" with scenarios {
+  with_tool(() => {
+    followed =
+      updates(not_started, concat(["\n \t\r\n", [0xff], "\n{kick_off}\r\n"]), "--trials 100")
+    expect followed.exit_code == 1 and followed.stdout == "\nKick-off: Ash 0-0 Birch, 0'\n"
+    expect followed.stderr.lines() is [only] and only.starts_with("league-odds: line 3: ")
+  })
+}
+
+test "a name can't add a line to an update or to a refusal" with scenarios {
+  with_tool(() => {
+    odd = `B\n\u200eh`
+    full_time = `{"event": "full_time", "home": "Ash", "away": "Birch", "score": [1, 0]}`
+    events = "{kick_off}\n{full_time}\n{full_time}".replace("Birch", odd)
+    league = not_started.replace("Birch", odd).replace("Title", `T\u001be`)
+    followed = updates(league, events, "--trials 1000")
+    expect run_command("league.json --trials 1").stdout.contains("Ash v B\u{fffd}h ")
+    expect followed.stderr.lines().size == 1
+    expect followed.stdout == """
+
+      Kick-off: Ash 0-0 B\u{fffd}h, 0'
+
+      Full time: Ash 1-0 B\u{fffd}h
+        Ash, T\u{fffd}e: 61.7% -> certain
+        B\u{fffd}h, T\u{fffd}e: 38.3% -> eliminated
+
+      """
+  })
+}
+
+test "no odds are printed if the events can't be opened" with scenarios {
+  with_tool(() => {
+    (command, message) = each(
+      ("--events -", "the snapshot and the events can't both be standard input"),
+      ("--events - -", "the snapshot and the events can't both be standard input"),
+      ("--events x league.json", `"x": no such file or folder`),
+      ("--events . league.json", `".": it's a folder`),
+    )
+
+    expect run_command(command, input: not_started)
+      == CommandResult { exit_code: 2, stderr: "league-odds: {message}\n" }
+  })
+}
+
+test "either the snapshot or the events can be standard input" with scenarios {
+  with_tool(() => {
+    write_file("day.jsonl", last_day_events)
+    from_files = run_command("--trials 100 --events day.jsonl league.json")
+    expect run_command("--trials 100 --events day.jsonl", input: last_day) == from_files
+    expect run_command("--trials 100 --events - league.json", input: last_day_events) == from_files
+    expect run_command("--events day.jsonl", input: "\{}") == refused("teams: is needed")
   })
 }

@@ -1,5 +1,5 @@
 // A snapshot as the day's events have left it, and the league that a fresh run would read from it.
-import ./events { Event }
+import ./events { Change }
 import ./league { League, Match }
 import ./snapshot { Snapshot }
 
@@ -10,11 +10,12 @@ pub fn MatchDay.new(take snapshot: Snapshot) -> MatchDay uses nothing {
   MatchDay { snapshot, league }
 }
 
-// Returns the event's match as it now stands. The whole snapshot is read again, because the order
-// of the league's matches decides which random numbers each one gets.
-pub fn MatchDay.apply(edit self, event: Event) -> Match uses nothing {
+// Applies a line's event, and returns what happened and its match as it now stands. The whole
+// snapshot is read again, since the order of the matches decides which random numbers each gets.
+pub fn MatchDay.follow(edit self, line: [u8]) -> (Change, Match) uses nothing {
+  event = events.parse(line)
   var changed = copy @snapshot
   match_at = event.apply_to(edit changed)
   self = MatchDay.new(changed)
-  @league.matches[match_at]
+  (event.change.value, @league.matches[match_at])
 }

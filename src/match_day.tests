@@ -23,8 +23,6 @@ fn all_today(team_count: u8, pairs: [(Int, Int)]) -> Snapshot {
   }
 }
 
-fn MatchDay.follow(edit self, line: Str) -> Match { @apply(events.parse(line)) }
-
 test "an event that would make a refused snapshot changes nothing" {
   var opening = all_today(3, [(0, 1), (2, 0)])
   opening.teams[0].scoring_rate = 70.0
@@ -133,7 +131,7 @@ test "after any events, the league is that of a snapshot that was edited by hand
   for sent in random_events(model, edit rng) {
     if edited_by_hand(model, sent) is some(edited) {
       model = edited
-      game = day.follow(sent.line())
+      (_, game) = day.follow(sent.line())
       expect model.teams[game.home].name == sent.home and model.teams[game.away].name == sent.away
       expect if sent.kind is :full_time { game.state is :finished } else { game.state is :live(_) }
       if sent.kind is :goal | :full_time {

@@ -1,8 +1,10 @@
 // Lays the odds out for a terminal.
 import printf
 import unicode
+import ./events { Change }
 import ./forecast { Forecast, least_trials_after_result }
 import ./league { League, Match, Outcome, Places, TeamId }
+import ./moves { Move }
 import ./odds { Odds }
 import ./stakes
 import ./standings
@@ -25,6 +27,27 @@ pub fn text(forecast: Forecast) -> Text uses nothing {
   for team in order { sections.push(team_section(forecast, team)) }
   sections.push("From {odds.tally.trials.with_noun("trial", "trials")}.\n{legend}\n")
   sections.join("\n")
+}
+
+// What one event did. `game` is its match, as it now stands.
+pub fn update(league: League, change: Change, game: Match, moves: [Move]) -> Text uses nothing {
+  minute = if game.state is :live(progress) { ", {progress.minute}'" } else { "" }
+  var lines: List<List<Text>> = [["{event_title(change)}: {match_text(league, game)}{minute}"]]
+  for move in moves {
+    name = league.teams[move.team].name
+    lines.push(["  {name}, {move.zone.name}: {move.before.text()} -> {move.after.text()}"])
+  }
+
+  // A table of one column makes names safe to print, just as the report's tables do.
+  "\n" + unicode.format_table(lines, [])
+}
+
+table event_title(change: Change) -> Str {
+  :kick_off     => "Kick-off"
+  :clock(_)     => "Clock"
+  :goal(_)      => "Goal"
+  :dismissal(_) => "Dismissal"
+  :full_time(_) => "Full time"
 }
 
 fn league_table(odds: Odds, order: [TeamId]) -> Text {
@@ -70,7 +93,12 @@ fn todays_matches(forecast: Forecast) -> Text {
 }
 
 fn match_text(league: League, game: Match) -> Text {
-  between = if game.state is :live(_) { "{game.score.home}-{game.score.away}" } else { "v" }
+  between = if game.state is :live(_) | :finished {
+    "{game.score.home}-{game.score.away}"
+  } else {
+    "v"
+  }
+
   "{league.teams[game.home].name} {between} {league.teams[game.away].name}"
 }
 
