@@ -3,12 +3,18 @@ import json { Json }
 import ./chance { Chance }
 import ./forecast { Forecast }
 import ./league { League, Outcome, Places, TeamId }
+import ./moves { Move }
 import ./stakes { Stake }
 
 data Feed { trials: Int, today: List<MatchEntry>, teams: List<TeamEntry> }
 
 Feed is Json
 
+data Update { line: Int, moves: List<MoveEntry>, odds: Feed }
+
+Update is Json
+
+data MoveEntry { team: Text, zone: Text, before: ChanceEntry, after: ChanceEntry }
 data MatchEntry { home: Text, away: Text, outcomes: ByOutcome }
 data ZoneEntry { name: Text, chance: ChanceEntry }
 data StakeEntry { home: Text, away: Text, zone: Text, swing: F64, chance_after: ByOutcome }
@@ -67,9 +73,9 @@ fn team_entry(forecast: Forecast, team: TeamId) -> TeamEntry {
   }
 }
 
-pub fn text(forecast: Forecast) -> Text uses nothing {
+fn Feed.new(forecast: Forecast) -> Feed {
   league = forecast.odds.league
-  feed = Feed {
+  Feed {
     trials: forecast.odds.tally.trials,
     today: forecast.today.map(today => MatchEntry {
       home: league.teams[today.game.home].name,
@@ -78,6 +84,18 @@ pub fn text(forecast: Forecast) -> Text uses nothing {
     }),
     teams: league.team_ids().map(team => team_entry(forecast, team)),
   }
+}
 
-  "{json.encode(feed)}\n"
+pub fn text(forecast: Forecast) -> Text uses nothing { "{json.encode(Feed.new(forecast))}\n" }
+
+// The odds after a line of events, or the opening odds as line 0.
+pub fn update(forecast: Forecast, line: Int, moves: [Move]) -> Text uses nothing {
+  entries = moves.map(move => MoveEntry {
+    team: forecast.odds.league.teams[move.team].name,
+    zone: move.zone.name,
+    before: chance_entry(move.before),
+    after: chance_entry(move.after),
+  })
+
+  "{json.encode(Update { line, moves: entries, odds: Feed.new(forecast) })}\n"
 }

@@ -59,7 +59,12 @@ fn report_error(exit_code: u8, message: Str) -> u8 {
 
 fn print_opening(day: MatchDay, options: Options) -> Listed {
   forecast = Forecast.new(day.league, options.trials, options.seed)
-  print(if options.json { feed.text(forecast) } else { report.text(forecast) })
+  print(match options.events {
+    _ if not options.json => report.text(forecast)
+    none => feed.text(forecast)
+    some(_) => feed.update(forecast, line: 0, moves: [])
+  })
+
   Listed.new(forecast.odds)
 }
 
@@ -76,7 +81,13 @@ fn follow(take input: io.Reader, take day: MatchDay, take listed: Listed, option
 
     forecast = Forecast.new(day.league, options.trials, options.seed)
     moves = listed.move_to(forecast.odds)
-    print(report.update(day.league, change, game, moves))
+    print(
+      if options.json {
+        feed.update(forecast, line_number, moves)
+      } else {
+        report.update(forecast, change, game, moves)
+      }
+    )
   }
 
   exit_code

@@ -619,3 +619,69 @@ test "either the snapshot or the events can be standard input" with scenarios {
     expect run_command("--events day.jsonl", input: "\{}") == refused("teams: is needed")
   })
 }
+
+test "with --json, each update is one line, and so are the opening odds" with scenarios {
+  with_tool(() => {
+    events = """
+      {kick_off}
+
+      \{"event": "goal", "home": "Ash", "away": "Birch", "minute": 30, "score": [0, 1]}
+      \{"event": "full_time", "home": "Ash", "away": "Birch", "score": [0, 1]}
+
+      """
+    level = [
+      `{"trials":1000,"today":[{"home":"Ash","away":"Birch","outcomes":{"home_win":{"label":"47.6%","probability":0.476},`,
+      `"draw":{"label":"25.6%","probability":0.256},`,
+      `"away_win":{"label":"26.8%","probability":0.268}}}],`,
+      `"teams":[{"name":"Ash","zones":[{"name":"Title","chance":{"label":"61.7%","probability":0.617}}],`,
+      `"places":[{"label":"61.7%","probability":0.617},{"label":"38.3%","probability":0.383}],`,
+      `"matters_most":[{"home":"Ash","away":"Birch","zone":"Title","swing":0.364616,"chance_after":{"home_win":{"label":"certain"},`,
+      `"draw":{"label":"55.1%","probability":0.55078125},"away_win":{"label":"eliminated"}}}]},`,
+      `{"name":"Birch","zones":[{"name":"Title","chance":{"label":"38.3%","probability":0.383}}],`,
+      `"places":[{"label":"38.3%","probability":0.383},{"label":"61.7%","probability":0.617}],`,
+      `"matters_most":[{"home":"Ash","away":"Birch","zone":"Title","swing":0.364616,"chance_after":{"home_win":{"label":"eliminated"},`,
+      `"draw":{"label":"44.9%","probability":0.44921875},"away_win":{"label":"certain"}}}]}]}`,
+    ].join("")
+    goal = [
+      `{"line":3,"moves":[{"team":"Ash","zone":"Title","before":{"label":"61.7%","probability":0.617},`,
+      `"after":{"label":"35.3%","probability":0.353}},`,
+      `{"team":"Birch","zone":"Title","before":{"label":"38.3%","probability":0.383},`,
+      `"after":{"label":"64.7%","probability":0.647}}],`,
+      `"odds":{"trials":1000,"today":[{"home":"Ash","away":"Birch","outcomes":{"home_win":{"label":"20.3%","probability":0.203},`,
+      `"draw":{"label":"27.2%","probability":0.272},`,
+      `"away_win":{"label":"52.5%","probability":0.525}}}],`,
+      `"teams":[{"name":"Ash","zones":[{"name":"Title","chance":{"label":"35.3%","probability":0.353}}],`,
+      `"places":[{"label":"35.3%","probability":0.353},{"label":"64.7%","probability":0.647}],`,
+      `"matters_most":[{"home":"Ash","away":"Birch","zone":"Title","swing":0.37065,"chance_after":{"home_win":{"label":"certain"},`,
+      `"draw":{"label":"55.1%","probability":0.5514705882352942},`,
+      `"away_win":{"label":"eliminated"}}}]},`,
+      `{"name":"Birch","zones":[{"name":"Title","chance":{"label":"64.7%","probability":0.647}}],`,
+      `"places":[{"label":"64.7%","probability":0.647},{"label":"35.3%","probability":0.353}],`,
+      `"matters_most":[{"home":"Ash","away":"Birch","zone":"Title","swing":0.37065,"chance_after":{"home_win":{"label":"eliminated"},`,
+      `"draw":{"label":"44.9%","probability":0.4485294117647059},`,
+      `"away_win":{"label":"certain"}}}]}]}}`,
+    ].join("")
+    full_time = [
+      `{"line":4,"moves":[{"team":"Ash","zone":"Title","before":{"label":"35.3%","probability":0.353},`,
+      `"after":{"label":"eliminated"}},`,
+      `{"team":"Birch","zone":"Title","before":{"label":"64.7%","probability":0.647},`,
+      `"after":{"label":"certain"}}],"odds":{"trials":1000,"today":[],`,
+      `"teams":[{"name":"Ash","zones":[{"name":"Title","chance":{"label":"eliminated"}}],`,
+      `"places":[{"label":"eliminated"},{"label":"certain"}],"matters_most":[]},`,
+      `{"name":"Birch","zones":[{"name":"Title","chance":{"label":"certain"}}],`,
+      `"places":[{"label":"certain"},{"label":"eliminated"}],"matters_most":[]}]}}`,
+    ].join("")
+
+    write_file("league.json", not_started)
+    expect run_command("--events - --trials 1000 --json league.json", input: events)
+      == CommandResult {
+        stdout: """
+          \{"line":0,"moves":[],"odds":{level}}
+          \{"line":1,"moves":[],"odds":{level}}
+          {goal}
+          {full_time}
+
+          """,
+      }
+  })
+}

@@ -30,7 +30,8 @@ pub fn text(forecast: Forecast) -> Text uses nothing {
 }
 
 // What one event did. `game` is its match, as it now stands.
-pub fn update(league: League, change: Change, game: Match, moves: [Move]) -> Text uses nothing {
+pub fn update(forecast: Forecast, change: Change, game: Match, moves: [Move]) -> Text uses nothing {
+  league = forecast.odds.league
   minute = if game.state is :live(progress) { ", {progress.minute}'" } else { "" }
   var lines: List<List<Text>> = [["{event_title(change)}: {match_text(league, game)}{minute}"]]
   for move in moves {
