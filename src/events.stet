@@ -34,6 +34,10 @@ pub fn parse(line: [u8]) -> Event uses nothing {
 // Returns where the event's match now is, counting the results and then the live matches. It checks
 // only the rules for events, and leaves those for snapshots to `Snapshot.to_league`.
 pub fn Event.apply_to(self, edit snapshot: Snapshot) -> Size uses nothing {
+  claim if succeeds {
+    (old snapshot).leads_to(snapshot) and (old snapshot).has_goals_kept_in(snapshot)
+  }
+
   match @change.value {
     :kick_off => @start_match(edit snapshot)
     :clock(clock) => @change_live(edit snapshot, clock.minute, game => {

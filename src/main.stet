@@ -22,6 +22,14 @@ claim before feed.text(forecast) {
   any Snapshot.to_league(_) returned league { identical(forecast.odds.league, league) }
 }
 
+claim before report.update(forecast, _, _, _) {
+  any Snapshot.to_league(_) returned league { identical(forecast.odds.league, league) }
+}
+
+claim before feed.update(forecast, _, _) {
+  any Snapshot.to_league(_) returned league { identical(forecast.odds.league, league) }
+}
+
 // Plays out the rest of a season many times, and prints each team's chance of each place.
 data Options {
   file: cli.FileOrDash?,  // the league as JSON, which is otherwise read from standard input
@@ -95,9 +103,8 @@ fn follow(take input: io.Reader, take day: MatchDay, take listed: Listed, option
 
 fn run(options: Options) -> u8 {
   event_input = options.events.map(file => open_events(file))
-  day = MatchDay.new(
-    snapshot.decode<Snapshot>(io.reader_or_stdin(options.snapshot_path()).read_all())
-  )
+  source = io.reader_or_stdin(options.snapshot_path()).read_all()
+  day = MatchDay.new(snapshot.decode<Snapshot>(source))
   listed = print_opening(day, options)
   input = take event_input else return 0
   follow(input, day, listed, options)

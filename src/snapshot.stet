@@ -51,6 +51,35 @@ spec fn Snapshot.is_filled_by(self, matches: [Match]) -> Bool {
   }
 }
 
+// Whether the later snapshot is of the same league, with as many matches, and keeps every result.
+pub spec fn Snapshot.leads_to(self, later: Snapshot) -> Bool {
+  identical(later, Snapshot {
+    ..self,
+    results: later.results,
+    live: later.live,
+    fixtures: later.fixtures,
+  })
+    and later.match_count() == @match_count()
+    and later.results.size >= @results.size
+    and every at, entry in @results { later.results[at] == entry }
+}
+
+spec fn Snapshot.match_count(self) -> Int { @results.size + @live.size + @fixtures.size }
+
+// Whether each live match has at least its goals in the later snapshot, live or as a new result.
+pub spec fn Snapshot.has_goals_kept_in(self, later: Snapshot) -> Bool {
+  every game in @live {
+    (any now in later.live { game.can_become(now.home, now.away, now.score) })
+      or (any at, now in later.results {
+        at >= @results.size and game.can_become(now.home, now.away, now.score)
+      })
+  }
+}
+
+spec fn LiveEntry.can_become(self, home: Str, away: Str, score: (u16, u16)) -> Bool {
+  home == @home and away == @away and score.0 >= @score.0 and score.1 >= @score.1
+}
+
 pub fn decode<T: Json + Owned>(source: [u8]) -> T uses nothing {
   json.decode_strict<T>(source, accepts_non_finite: false) catch e {
     fail Invalid { path: e.path, reason: "{e.reason}" }
