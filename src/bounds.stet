@@ -1,4 +1,6 @@
 // Works out which places a team can still finish in, from points alone.
+part narrowing
+
 import ./league { League, Match, Outcome, Places, Points, Result, TeamId }
 import ./standings { total_points }
 
@@ -17,7 +19,28 @@ fn reach_in(points: Points, game: Match, team: Int) -> Reach {
   Reach { least: sides * points.loss, most: sides * points.win }
 }
 
+// A team's points if each of its open matches is worth `earned` to it.
+spec fn points_if(league: League, team: Int, earned: Int) -> Int {
+  adjustment = if 0 <= team < league.teams.size { league.teams[team].points_adjustment } else { 0 }
+  adjustment + league.matches.sum(game => match_points_if(league.points, game, team, earned))
+}
+
+spec fn match_points_if(points: Points, game: Match, team: Int, earned: Int) -> Int {
+  if game.state is :finished {
+    standings.points_from(
+      points,
+      Result { home: game.home, away: game.away, score: game.score },
+      team,
+    )
+  } else {
+    (if team == game.home { earned } else { 0 }) + (if team == game.away { earned } else { 0 })
+  }
+}
+
 fn reach(league: League, team: TeamId) -> Reach {
+  claim result.least <= result.most
+  claim result.least == points_if(league, team, league.points.loss)
+  claim result.most == points_if(league, team, league.points.win)
   claim every results: [Result] {
     if league.can_end_as(results) {
       result.least <= total_points(league, results, team) <= result.most
@@ -110,9 +133,26 @@ pub proof fn one_score_stands_for_all(
   }
 }
 
+// Whether one team has more points than another, even if it loses every open match and the other
+// wins every one.
+spec fn stays_above(league: League, higher: Int, lower: Int) -> Bool {
+  points_if(league, higher, league.points.loss) > points_if(league, lower, league.points.win)
+}
+
+// Whether the bounds are just what comparing two teams at a time gives.
+pub spec fn are_pairwise(league: League, bounds: [Places]) -> Bool {
+  ids = range_list(0, league.teams.size)
+  bounds.size == ids.size and every team, own in bounds {
+    own.first == 1 + ids.count(other => stays_above(league, other, team))
+      and own.last == ids.size - ids.count(other => stays_above(league, team, other))
+      and own.first <= own.last
+  }
+}
+
 // Returns each team's best and worst place, by its id.
 pub fn possible_places(league: League) -> List<Places> {
   claim always_hold(league, result)
+  claim are_pairwise(league, result)
 
   reaches = league.team_ids().map(team => reach(league, team))
   bounds = reaches.map(own => places_within(reaches, own))
@@ -126,7 +166,23 @@ pub fn possible_places(league: League) -> List<Places> {
     finishes_within(league, results, order, reaches)
   }
 
+  prove every own in reaches { own.least <= own.most }
+  prove every team, own in bounds { own.first <= own.last } by { leaves_a_place(reaches, team) }
+
   bounds
+}
+
+proof fn leaves_a_place(reaches: [Reach], team: Int) {
+  require 0 <= team < reaches.size, every own in reaches { own.least <= own.most }
+  claim reaches.count(other => other.least > reaches[team].most)
+      + reaches.count(other => other.most < reaches[team].least)
+    < reaches.size
+
+  counts_overlap(
+    reaches.without(team),
+    other => other.least > reaches[team].most,
+    other => other.most < reaches[team].least,
+  )
 }
 
 proof fn finishes_within(league: League, results: [Result], order: [TeamId], reaches: [Reach]) {

@@ -135,3 +135,17 @@ pub spec fn Match.can_end_as(self, ending: Result) -> Bool {
 pub spec fn League.can_end_as(self, results: [Result]) -> Bool {
   results.size == @matches.size and every at, game in @matches { game.can_end_as(results[at]) }
 }
+
+// How many matches the team has, at home and away.
+pub spec fn League.matches_of(self, team: Int) -> Int {
+  @matches.sum(game => Int(team == game.home) + Int(team == game.away))
+}
+
+// Whether this is the same season at a later moment. The open matches may have changed their order.
+pub spec fn League.leads_to(self, later: League) -> Bool {
+  identical(later.teams, @teams)
+    and later.points == @points
+    and later.matches.size == @matches.size
+    and (every team in 0..@teams.size { later.matches_of(team) == @matches_of(team) })
+    and every at, game in @matches { game.state is not :finished or later.matches[at] == game }
+}

@@ -5,8 +5,11 @@ import ./snapshot { Snapshot }
 
 pub type MatchDay { pub readonly snapshot: Snapshot, pub readonly league: League }
   claim @snapshot.to_league() returns fresh and identical(@league, fresh)
+  claim @snapshot.describes(@league)
 
 pub fn MatchDay.new(take snapshot: Snapshot) -> MatchDay uses nothing {
+  claim if succeeds { identical(result.snapshot, old snapshot) }
+
   league = snapshot.to_league()
   MatchDay { snapshot, league }
 }
@@ -17,9 +20,17 @@ pub fn MatchDay.follow(edit self, line: [u8]) -> (Change, Match) uses nothing {
   claim if fails { identical(self, old self) }
   claim (old @snapshot).leads_to(@snapshot) and (old @snapshot).has_goals_kept_in(@snapshot)
 
+  // So `odds.labels_stay` holds between any earlier moment of the day and this one.
+  claim (old @league).leads_to(@league)
+  claim every earlier: League {
+    if earlier.leads_to(old @league) { earlier.leads_to(@league) }
+  }
+
   event = events.parse(line)
   var changed = copy @snapshot
   match_at = event.apply_to(edit changed)
-  self = MatchDay.new(changed)
+  next = MatchDay.new(changed)
+  proof snapshot.reads_as_later(@snapshot, next.snapshot, @league, next.league)
+  self = next
   (event.change.value, @league.matches[match_at])
 }

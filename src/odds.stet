@@ -13,6 +13,7 @@ pub type Odds {
   pub readonly possible_places: List<Places>,
 }
   claim bounds.always_hold(@league, @possible_places)
+  claim bounds.are_pairwise(@league, @possible_places)
 
 pub fn Odds.new(take league: League, take tally: Tally, least_trials: TrialCount) -> Odds {
   claim identical(result.league, old league) and identical(result.tally, old tally)
@@ -82,4 +83,14 @@ pub fn Odds.chance(self, team: TeamId, places: Places) -> Chance {
   if possible.last < places.first or places.last < possible.first { return :eliminated }
   if @tally.trials < @least_trials { return :too_few_trials }
   :estimated(Estimate { hits: @tally.hits(team, places), trials: @tally.trials })
+}
+
+// What's certain or eliminated stays so at every later moment, whatever the trials saw.
+pub proof fn labels_stay(before: Odds, after: Odds, team: TeamId, places: Places) {
+  require before.league.leads_to(after.league), team < before.league.teams.size
+  claim if before.chance(team, places) returns was {
+    if after.chance(team, places) returns now { was is not :certain | :eliminated or now == was }
+  }
+
+  bounds.only_narrow(before.league, after.league, before.possible_places, after.possible_places)
 }

@@ -86,10 +86,21 @@ pub fn decode<T: Json + Owned>(source: [u8]) -> T uses nothing {
   }
 }
 
+// Whether the league has this snapshot's teams, points and results, and its numbers of matches.
+pub spec fn Snapshot.describes(self, league: League) -> Bool {
+  identical(league.teams, @teams)
+    and league.points == @points
+    and @is_filled_by(league.matches)
+    and Roster.of(@teams) returns roster
+    and @is_read_as(roster, league.matches)
+}
+
 pub fn Snapshot.to_league(self) -> League uses nothing {
   claim if succeeds {
     identical(result.teams, @teams) and @is_filled_by(result.matches)
   }
+
+  claim if succeeds { @describes(result) }
 
   if @teams.size < 2 {
     fail Invalid { path: "teams", reason: "needs at least two teams" }
@@ -111,6 +122,25 @@ pub fn Snapshot.to_league(self) -> League uses nothing {
 
   check_rates(league)
   league
+}
+
+// A later snapshot is read as a later moment of the same season.
+pub proof fn reads_as_later(before: Snapshot, after: Snapshot, league: League, later: League) {
+  require before.leads_to(after), before.describes(league), after.describes(later)
+  claim league.leads_to(later)
+
+  prove every team in 0..league.teams.size {
+    later.matches_of(team) == league.matches_of(team)
+  } by {
+    counts_each_match_once(league, team)
+    counts_each_match_once(later, team)
+  }
+}
+
+proof fn counts_each_match_once(league: League, team: Int) {
+  require every game in league.matches { game.home != game.away }
+  claim league.matches_of(team)
+    == league.matches.count(game => game.home == team or game.away == team)
 }
 
 type Roster { ids: Map<Text, TeamId> }
@@ -145,7 +175,25 @@ fn Roster.pair(self, path: Str, home: Str, away: Str, score: (u16, u16), state: 
   game
 }
 
+// Whether there's a match for each entry, and the finished ones are the results, which come first.
+spec fn Snapshot.is_read_as(self, roster: Roster, matches: [Match]) -> Bool {
+  matches.size == @match_count() and every at, game in matches {
+    game.home != game.away
+      and if at < @results.size {
+        roster.ids.get(unicode.name_key(@results[at].home)) == game.home
+          and roster.ids.get(unicode.name_key(@results[at].away)) == game.away
+          and game.score.home == @results[at].score.0
+          and game.score.away == @results[at].score.1
+          and game.state is :finished
+      } else {
+        game.state is not :finished
+      }
+  }
+}
+
 fn read_matches(snapshot: Snapshot, roster: Roster) -> List<Match> {
+  claim if succeeds { snapshot.is_read_as(roster, result) }
+
   var matches = List<Match>()
   for at, entry in snapshot.results {
     matches.push(roster.pair("results[{at}]", entry.home, entry.away, entry.score, :finished))
