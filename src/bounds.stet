@@ -50,6 +50,7 @@ fn reach(league: League, team: TeamId) -> Reach {
   adjustment = league.teams[team].points_adjustment
   var total = Reach { least: adjustment, most: adjustment }
   for at, game in league.matches {
+    // However the matches so far end, the points from them are within the total.
     invariant every results: [Result] {
       if league.can_end_as(results) {
         total.least <= total_points(league, results[..at], team) <= total.most
@@ -123,11 +124,6 @@ pub proof fn one_score_stands_for_all(
       }
     }
   } by {
-    prove every team: Int {
-      total_points(supposed, results.with_item_at(match_at, stand_in), team)
-        == total_points(league, results, team)
-    }
-
     // So the same order could end the supposed league, where the bounds are known to hold.
     prove standings.is_possible_table(supposed, results.with_item_at(match_at, stand_in), order)
   }
@@ -177,12 +173,6 @@ proof fn leaves_a_place(reaches: [Reach], team: Int) {
   claim reaches.count(other => other.least > reaches[team].most)
       + reaches.count(other => other.most < reaches[team].least)
     < reaches.size
-
-  counts_overlap(
-    reaches.without(team),
-    other => other.least > reaches[team].most,
-    other => other.most < reaches[team].least,
-  )
 }
 
 proof fn finishes_within(league: League, results: [Result], order: [TeamId], reaches: [Reach]) {

@@ -133,7 +133,7 @@ pub proof fn reads_as_later(before: Snapshot, after: Snapshot, league: League, l
     later.matches_of(team) == league.matches_of(team)
   } by {
     counts_each_match_once(league, team)
-    counts_each_match_once(later, team)
+    counts_each_match_once(later, team)  // Both schedules were checked against the same number.
   }
 }
 
