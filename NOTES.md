@@ -32,8 +32,9 @@ None.
 - A percentage is never rounded to 0 or 100. It's shown as "<0.1%" or ">99.9%".
 - `matches_per_team` is required even when every team has its own `matches`. A `matches` of null counts as left out.
 - Team names are matched without regard to case. A snapshot is refused if it has an unknown field, a team in two live matches, or more than four players dismissed from one side.
-- A line of events that has only whitespace is blank. One that isn't UTF-8 is refused like any other malformed line.
+- A line of events that has only ASCII whitespace is blank. One that isn't UTF-8 is refused like any other malformed line.
 - A late `clock` still sets the added time. An `added_minutes` of null counts as left out, so the time that was given stays.
 - A `goal` or a `full_time` may raise both sides' totals, by any number. A `clock` that changes nothing still gets an update.
 - The events are opened before the snapshot is read, so if both are wrong the exit code is 2. A folder counts as a file that can't be opened.
+- The snapshot and the events count as both being standard input if they're named `-`, `/dev/stdin` or `/dev/fd/0`, or the snapshot isn't named.
 - If reading the events fails partway, the run stops there with 2. If an update can't be written, it stops with 3.

@@ -32,9 +32,8 @@ claim before feed.update(forecast, _, _) {
 
 // Plays out the rest of a season many times, and prints each team's chance of each place.
 data Options {
-  file: cli.FileOrDash?,  // the league as JSON, which is otherwise read from standard input
-  // then print an update for each event in FILE, where - is standard input
-  events: cli.FileOrDash?,
+  file: cli.FileOrDash?,        // the league as JSON, which is otherwise read from standard input
+  events: cli.FileOrDash?,      // then print an update for each event in FILE
   trials: TrialCount = 20_000,  // how many times to play out the season
   seed: Int = 1,                // chooses the random numbers, so the same seed gives the same odds
   json: Bool,                   // print JSON in place of tables
@@ -44,6 +43,11 @@ Options is cli.Cli { file as "SNAPSHOT", events as "--events FILE" }
 
 // It's none for standard input.
 fn Options.snapshot_path(self) -> Path? { (try @file).path() }
+
+fn is_stdin(file: cli.FileOrDash?) -> Bool {
+  named = file else return true
+  named.path() is none or named.text() is "/dev/stdin" | "/dev/fd/0"
+}
 
 fn open_events(file: cli.FileOrDash) -> io.Reader {
   // A folder would open, and only fail when it's read, after the odds were printed.
@@ -112,7 +116,7 @@ fn run(options: Options) -> u8 {
 
 fn main() -> u8 {
   options = cli.read<Options>("league-odds") catch e { return cli.report(e) }
-  if options.events is some(file) and file.path() is none and options.snapshot_path() is none {
+  if options.events is not none and is_stdin(options.events) and is_stdin(options.file) {
     return report_error(2, "the snapshot and the events can't both be standard input")
   }
 

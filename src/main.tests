@@ -601,6 +601,8 @@ test "no odds are printed if the events can't be opened" with scenarios {
     (command, message) = each(
       ("--events -", "the snapshot and the events can't both be standard input"),
       ("--events - -", "the snapshot and the events can't both be standard input"),
+      ("--events /dev/stdin", "the snapshot and the events can't both be standard input"),
+      ("--events - /dev/fd/0", "the snapshot and the events can't both be standard input"),
       ("--events x league.json", `"x": no such file or folder`),
       ("--events . league.json", `".": it's a folder`),
     )
