@@ -31,7 +31,7 @@ With `--json`, teams are in the snapshot's order and `swing` is a fraction. Each
 
 The default 20,000 trials put a percentage within about 0.7 points of the model's true figure, 19 times in 20. A chance after a rare result rests on fewer trials, so it's rougher. One from 100 trials is only within about 10 points, 19 times in 20, and a true 3% can read as "unlikely". More `--trials` make it finer, and can fill a cell that had too few. A team's own chances, and a match's, are shown at any number of trials.
 
-A whole 20-team season takes about a second on four cores. The exit code is 1 for a mistake in the snapshot, 2 for a wrong option or an unreadable file, and 3 if output was lost.
+A whole 20-team season takes about a second on four cores. The exit code is 1 for a mistake in the snapshot or a refused event, 2 for a wrong option or an unreadable file, and 3 if output was lost.
 
 ## The snapshot
 
@@ -52,6 +52,53 @@ It's a JSON object, like [examples/last-day.json](examples/last-day.json). The f
 
 Each team's results, live match and fixtures together must come to its number. Otherwise the snapshot is refused, and the message names the first such team, the number expected and the number found. Counting can't see mistakes that cancel out, such as a result that's sent twice while the return match is missing. Such a snapshot is accepted, and its odds and labels are only true of the matches that it lists.
 
+## Following a match day
+
+With `--events FILE`, where `-` is standard input, the command prints the snapshot's odds, and then an update for each event as it arrives.
+
+    out/league-odds --events examples/last-day-events.jsonl examples/last-day.json
+
+[That file](examples/last-day-events.jsonl) begins:
+
+    {"event": "goal", "home": "Ashford", "away": "Dunmere", "minute": 78, "score": [2, 1]}
+    {"event": "dismissal", "home": "Brookley", "away": "Carwick", "minute": 80, "dismissed": [1, 0]}
+
+These are its first two updates, and its last:
+
+    Goal: Ashford 2-1 Dunmere, 78'
+      Ashford, Title: 52.2% -> 94.2%
+      Brookley, Title: 47.8% -> 5.8%
+      Carwick, Relegation: 47.8% -> 5.8%
+      Dunmere, Relegation: 52.2% -> 94.2%
+
+    Dismissal: Brookley 1-0 Carwick, 80'
+
+    Full time: Ashford 2-2 Dunmere
+      Ashford, Title: 13.6% -> eliminated
+      Brookley, Title: 86.4% -> certain
+      Carwick, Relegation: 86.4% -> certain
+      Dunmere, Relegation: 13.6% -> eliminated
+
+Each line is a JSON object with `event`, `home` and `away`. Names and values follow the snapshot's rules.
+
+| `event` | Other fields | What it does |
+|-|-|-|
+| `kick_off` | none | The first fixture today with that home and away team goes to the end of `live`, 0-0 at minute 0. |
+| `clock` | `minute`, and optionally `added_minutes` | Sets them. Added time stays until it's given again. |
+| `goal` | `minute`, `score` | Sets them. |
+| `dismissal` | `minute`, `dismissed` | Sets them. |
+| `full_time` | `score` | The match goes to the end of `results` with that score. |
+
+All but `kick_off` need the match to be live, and none moves another match's clock. An event with an earlier minute than its match's still counts, but leaves the minute alone. `score` and `dismissed` are the match's totals. A `goal` or a `dismissal` must raise at least one side's, and neither may ever fall. So **a disallowed goal needs a fresh snapshot,** and a new run.
+
+A line is refused if it's malformed, has a missing or extra field, breaks one of those rules, or would make a snapshot that's refused. It changes nothing, and gets a line on standard error, such as `league-odds: line 2: score: is already 2-1`. The run goes on, and exits with 1 at the end. Blank lines are counted but skipped. If FILE can't be opened, or both it and the snapshot are standard input, the exit code is 2 and no odds are printed.
+
+An update lists each chance of a zone that has moved since it was last listed, or else since the opening odds. Two percentages make a move if they're at least 1 point apart before rounding. So does any change to or from a word, except between "unlikely" and "<0.1%", or "likely" and ">99.9%".
+
+With `--json`, each update is one line, `{"line":3,"moves":[{"team":…,"zone":…,"before":…,"after":…}],"odds":…}`, where `odds` is all that `--json` gives for that moment. The opening odds are line 0, with no moves.
+
+Each update takes as long as a fresh run. A file is only read as far as it went when the run began, so to follow one that's still being written, use `tail -n +1 -f day.jsonl | out/league-odds --events - league.json`.
+
 ## What's proved
 
 - Odds are laid out only if each team has exactly its number among the matches that were read. The count is checked on every run, and that check refuses no schedule whose counts are right.
@@ -62,8 +109,11 @@ Each team's results, live match and fixtures together must come to its number. O
 - As many trials are played as were asked for, and each is counted once. The counts behind a team's chance are those of the trials in which it finished there. After a result, they come from just the trials that had that result, and the result's own chance is their share of all the trials.
 - A finish is worded as unlikely or eliminated just when no trial had it, and as likely or certain just when every trial had it. The same goes after a result, of the trials that had that result, unless it reads "too few trials".
 - A chance after a result is certain or eliminated whenever the bounds settle it. Otherwise it reads "too few trials" just when fewer than 100 trials had that result. A team's own chances never read so.
+- After any events, the league that's kept is just what checking and reading the snapshot as they left it gives. A refused line changes neither.
+- No event takes a goal away from a live match in the snapshot, or changes one of its results, its teams or its rules.
+- Once a team's chance of a place or a zone is certain or eliminated, it stays so after any later events, whatever the trials see.
 
-The proofs start from the teams and matches that were read, and stop at each chance and its word. They're about runs that finish, and don't rule out a crash. The compiler also checks that parsing the snapshot, playing the trials and laying out the odds can't use the clock, a file or unseeded random numbers.
+The proofs start from the teams, matches and events that were read, and stop at each chance and its word. They're about runs that finish, and don't rule out a crash. The compiler also checks that parsing the snapshot, applying an event, playing the trials and laying out the odds can't use the clock, a file or unseeded random numbers.
 
 ## What's only tested
 
@@ -73,4 +123,7 @@ The proofs start from the teams and matches that were read, and stop at each cha
 - That trials have the right odds. Each factor in a scoring rate is checked, and single matches and a small season are compared with exactly computed chances.
 - That the bounds are as tight as comparing two teams at a time allows, on every ending of small leagues.
 - Which matches count as today's. Which of them matter most, for which zone and by what swing, against a slow model, and against the known swing of a season's last match.
+- Reading an event, which lines are accepted, and just what each one changes, against a plain model of editing the snapshot by hand.
+- That each update is played from the league that's kept, with the run's trials and seed, and is written before the next line is read. A 20-team day goes through real pipes, and each update is compared with a fresh run.
+- Which chances an update lists as moves, and its heading.
 - That a seed repeats its odds, on one core or several.
