@@ -1,28 +1,26 @@
 // What can happen in a match, and what it does to the provider's snapshot.
-import format
+import format { Flat }
 import json { Json }
 import unicode { name_key }
 import ./league { Dismissed }
 import ./snapshot { Invalid, LiveEntry, ResultEntry, Snapshot }
 
-pub data Event { home: Text, away: Text, change: format.Flat<Change> }
-
-pub Event is Json
-
-pub type Change =
-  | kick_off
+pub type Event =
+  | kick_off(Sides)
   | clock(ClockReading)
   | goal(Goal)
   | dismissal(Dismissal)
   | full_time(FullTime)
 
-pub Change is Json { tag = :member("event") }
+pub Event is Json { tag = :member("event") }
+
+pub data Sides { home: Text, away: Text }
 
 // `score` and `dismissed` are the match's totals.
-pub data ClockReading { minute: u8, added_minutes: u8? = none }
-pub data Goal { minute: u8, score: (u16, u16) }
-pub data Dismissal { minute: u8, dismissed: (Dismissed, Dismissed) }
-pub data FullTime { score: (u16, u16) }
+pub data ClockReading { sides: Flat<Sides>, minute: u8, added_minutes: u8? = none }
+pub data Goal { sides: Flat<Sides>, minute: u8, score: (u16, u16) }
+pub data Dismissal { sides: Flat<Sides>, minute: u8, dismissed: (Dismissed, Dismissed) }
+pub data FullTime { sides: Flat<Sides>, score: (u16, u16) }
 
 pub fn parse(line: [u8]) -> Event uses nothing {
   snapshot.decode<Event>(line) catch e {
@@ -38,32 +36,36 @@ pub fn Event.apply_to(self, edit snapshot: Snapshot) -> Size uses nothing {
     (old snapshot).leads_to(snapshot) and (old snapshot).has_goals_kept_in(snapshot)
   }
 
-  match @change.value {
-    :kick_off => @start_match(edit snapshot)
-    :clock(clock) => @change_live(edit snapshot, clock.minute, game => {
+  match self {
+    :kick_off(sides) => sides.start_match(edit snapshot)
+    :clock(clock) => clock.sides.value.change_live(edit snapshot, clock.minute, game => {
       game.added_minutes = clock.added_minutes else game.added_minutes
     })
-    :goal(goal) => @change_live(edit snapshot, goal.minute, game => {
+    :goal(goal) => goal.sides.value.change_live(edit snapshot, goal.minute, game => {
       check_rise("score", game.score, goal.score)
       game.score = goal.score
     })
-    :dismissal(dismissal) => @change_live(edit snapshot, dismissal.minute, game => {
-      check_rise("dismissed", game.dismissed, dismissal.dismissed)
-      game.dismissed = dismissal.dismissed
-    })
-    :full_time(full_time) => @finish_match(edit snapshot, full_time.score)
+    :dismissal(dismissal) => dismissal.sides.value.change_live(
+      edit snapshot,
+      dismissal.minute,
+      game => {
+        check_rise("dismissed", game.dismissed, dismissal.dismissed)
+        game.dismissed = dismissal.dismissed
+      },
+    )
+    :full_time(full_time) => full_time.sides.value.finish_match(edit snapshot, full_time.score)
   }
 }
 
-fn Event.start_match(self, edit snapshot: Snapshot) -> Size {
-  at = snapshot.fixtures.find_where(game => game.today and @is_about(game.home, game.away))
+fn Sides.start_match(self, edit snapshot: Snapshot) -> Size {
+  at = snapshot.fixtures.find_where(game => game.today and @are(game.home, game.away))
     else fail Invalid { path: "", reason: "{@home} v {@away} isn't one of today's fixtures" }
   game = snapshot.fixtures.remove(at)
   snapshot.live.push(LiveEntry { home: game.home, away: game.away, score: (0, 0), minute: 0 })
   snapshot.results.size + snapshot.live.size - 1
 }
 
-fn Event.change_live(
+fn Sides.change_live(
   self,
   edit snapshot: Snapshot,
   minute: u8,
@@ -76,7 +78,7 @@ fn Event.change_live(
   snapshot.results.size + at
 }
 
-fn Event.finish_match(self, edit snapshot: Snapshot, score: (u16, u16)) -> Size {
+fn Sides.finish_match(self, edit snapshot: Snapshot, score: (u16, u16)) -> Size {
   at = @find_live(snapshot)
   check_no_fall("score", snapshot.live[at].score, score)
   game = snapshot.live.remove(at)
@@ -84,12 +86,12 @@ fn Event.finish_match(self, edit snapshot: Snapshot, score: (u16, u16)) -> Size 
   snapshot.results.size - 1
 }
 
-fn Event.find_live(self, snapshot: Snapshot) -> Size {
-  snapshot.live.find_where(game => @is_about(game.home, game.away))
+fn Sides.find_live(self, snapshot: Snapshot) -> Size {
+  snapshot.live.find_where(game => @are(game.home, game.away))
     else fail Invalid { path: "", reason: "{@home} v {@away} isn't live" }
 }
 
-fn Event.is_about(self, home: Str, away: Str) -> Bool {
+fn Sides.are(self, home: Str, away: Str) -> Bool {
   name_key(@home) == name_key(home) and name_key(@away) == name_key(away)
 }
 

@@ -1,5 +1,5 @@
 // A snapshot as the day's events have left it, and the league that a fresh run would read from it.
-import ./events { Change }
+import ./events { Event }
 import ./league { League, Match }
 import ./snapshot { Snapshot }
 
@@ -16,7 +16,7 @@ pub fn MatchDay.new(take snapshot: Snapshot) -> MatchDay uses nothing {
 
 // Applies a line's event, and returns what happened and its match as it now stands. The whole
 // snapshot is read again, since the order of the matches decides which random numbers each gets.
-pub fn MatchDay.follow(edit self, line: [u8]) -> (Change, Match) uses nothing {
+pub fn MatchDay.follow(edit self, line: [u8]) -> (Event, Match) uses nothing {
   claim if fails { identical(self, old self) }
   claim (old @snapshot).leads_to(@snapshot) and (old @snapshot).has_goals_kept_in(@snapshot)
 
@@ -32,5 +32,5 @@ pub fn MatchDay.follow(edit self, line: [u8]) -> (Change, Match) uses nothing {
   next = MatchDay.new(changed)
   proof snapshot.reads_as_later(@snapshot, next.snapshot, @league, next.league)
   self = next
-  (event.change.value, @league.matches[match_at])
+  (event, @league.matches[match_at])
 }

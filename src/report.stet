@@ -1,7 +1,7 @@
 // Lays the odds out for a terminal.
 import printf
 import unicode
-import ./events { Change }
+import ./events { Event }
 import ./forecast { Forecast, least_trials_after_result }
 import ./league { League, Match, Outcome, Places, TeamId }
 import ./moves { Move }
@@ -30,10 +30,10 @@ pub fn text(forecast: Forecast) -> Text uses nothing {
 }
 
 // What one event did. `game` is its match, as it now stands.
-pub fn update(forecast: Forecast, change: Change, game: Match, moves: [Move]) -> Text uses nothing {
+pub fn update(forecast: Forecast, event: Event, game: Match, moves: [Move]) -> Text uses nothing {
   league = forecast.odds.league
   minute = if game.state is :live(progress) { ", {progress.minute}'" } else { "" }
-  var lines: List<List<Text>> = [["{event_title(change)}: {match_text(league, game)}{minute}"]]
+  var lines: List<List<Text>> = [["{event_title(event)}: {match_text(league, game)}{minute}"]]
   for move in moves {
     name = league.teams[move.team].name
     lines.push(["  {name}, {move.zone.name}: {move.before.text()} -> {move.after.text()}"])
@@ -43,8 +43,8 @@ pub fn update(forecast: Forecast, change: Change, game: Match, moves: [Move]) ->
   "\n" + unicode.format_table(lines, [])
 }
 
-table event_title(change: Change) -> Str {
-  :kick_off     => "Kick-off"
+table event_title(event: Event) -> Str {
+  :kick_off(_)  => "Kick-off"
   :clock(_)     => "Clock"
   :goal(_)      => "Goal"
   :dismissal(_) => "Dismissal"
