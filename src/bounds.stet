@@ -168,6 +168,16 @@ pub fn possible_places(league: League) -> List<Places> {
   bounds
 }
 
+// Finds a team that's eliminated from a place by the first bounds, but not by the second.
+pub fn regained_place(before: [Places], after: [Places]) -> (TeamId, Int)? {
+  for team, had in before {
+    if after[team].first < had.first { return (team, after[team].first) }
+    if after[team].last > had.last { return (team, after[team].last) }
+  }
+
+  none
+}
+
 proof fn leaves_a_place(reaches: [Reach], team: Int) {
   require 0 <= team < reaches.size, every own in reaches { own.least <= own.most }
   claim reaches.count(other => other.least > reaches[team].most)

@@ -29,3 +29,17 @@ test "the bounds rule out just the overtaking that no ending allows" (seed: u32)
     expect places == Places { first: 1 + above, last: teams.size - below }
   }
 }
+
+test "a place is regained just when it's within the later bounds and outside the earlier" {
+  runs =
+    [(1, 1), (1, 2), (1, 3), (2, 2), (2, 3), (3, 3)].map(((first, last)) => Places { first, last })
+  (had, has) = (each(runs), each(runs))
+  regained = [1, 2, 3].filter(place => {
+    has.first <= place <= has.last and not (had.first <= place <= had.last)
+  })
+
+  expect match regained_place([Places.only(4), had], [Places.only(4), has]) {
+    some((team, place)) => team == 1 and regained.has(place)
+    none => regained.is_empty()
+  }
+}
