@@ -1,8 +1,8 @@
-// What can happen in a match, and what it does to the provider's snapshot.
+// What can happen on a match day, and what it does to the provider's snapshot.
 import format { Flat }
 import json { Json }
 import unicode { name_key }
-import ./league { Dismissed }
+import ./league { Dismissed, Team, TeamId }
 import ./snapshot { Invalid, LiveEntry, ResultEntry, Snapshot }
 
 pub type Event =
@@ -11,6 +11,7 @@ pub type Event =
   | goal(Goal)
   | dismissal(Dismissal)
   | full_time(FullTime)
+  | adjustment(Adjustment)
 
 pub Event is Json { tag = :member("event") }
 
@@ -22,6 +23,12 @@ pub data Goal { sides: Flat<Sides>, minute: u8, score: (u16, u16) }
 pub data Dismissal { sides: Flat<Sides>, minute: u8, dismissed: (Dismissed, Dismissed) }
 pub data FullTime { sides: Flat<Sides>, score: (u16, u16) }
 
+// `points_adjustment` is the team's total for the season.
+pub data Adjustment { team: Text, points_adjustment: i32 }
+
+// What an event changed. A match's position counts the results and then the live matches.
+pub type Subject = match_at(Size) | team(TeamId)
+
 pub fn parse(line: [u8]) -> Event uses nothing {
   snapshot.decode<Event>(line) catch e {
     // The decoder sees one line at a time, so its own line number would be wrong.
@@ -29,12 +36,10 @@ pub fn parse(line: [u8]) -> Event uses nothing {
   }
 }
 
-// Returns where the event's match now is, counting the results and then the live matches. It checks
-// only the rules for events, and leaves those for snapshots to `Snapshot.to_league`.
-pub fn Event.apply_to(self, edit snapshot: Snapshot) -> Size uses nothing {
-  claim if succeeds {
-    (old snapshot).leads_to(snapshot) and (old snapshot).has_goals_kept_in(snapshot)
-  }
+// Checks only the event's own rules, and leaves those that need the league to `MatchDay.follow`.
+pub fn Event.apply_to(self, edit snapshot: Snapshot) -> Subject uses nothing {
+  claim if succeeds { (old snapshot).has_goals_kept_in(snapshot) }
+  claim if succeeds { @may_change(old snapshot, snapshot) }
 
   match self {
     :kick_off(sides) => sides.start_match(edit snapshot)
@@ -54,15 +59,37 @@ pub fn Event.apply_to(self, edit snapshot: Snapshot) -> Size uses nothing {
       },
     )
     :full_time(full_time) => full_time.sides.value.finish_match(edit snapshot, full_time.score)
+    :adjustment(adjustment) => adjustment.set_total(edit snapshot)
   }
 }
 
-fn Sides.start_match(self, edit snapshot: Snapshot) -> Size {
+// An adjustment sets one team's total and nothing else, and no other event touches a team.
+pub spec fn Event.may_change(self, before: Snapshot, after: Snapshot) -> Bool {
+  :adjustment(adjustment) = self else return before.leads_to(after)
+  identical(after, Snapshot { ..before, teams: after.teams }) and any id, team in before.teams {
+    adjusted = Team { ..team, points_adjustment: adjustment.points_adjustment }
+    name_key(team.name) == name_key(adjustment.team)
+      and identical(after.teams[..], before.teams.with_item_at(id, adjusted))
+  }
+}
+
+fn Adjustment.set_total(self, edit snapshot: Snapshot) -> Subject {
+  id = snapshot.teams.find_where(team => name_key(team.name) == name_key(@team))
+    else fail Invalid { path: "team", reason: "{@team} isn't one of the teams" }
+  if snapshot.teams[id].points_adjustment == @points_adjustment {
+    fail Invalid { path: "points_adjustment", reason: "is already {@points_adjustment}" }
+  }
+
+  snapshot.teams[id].points_adjustment = @points_adjustment
+  :team(id)
+}
+
+fn Sides.start_match(self, edit snapshot: Snapshot) -> Subject {
   at = snapshot.fixtures.find_where(game => game.today and @are(game.home, game.away))
     else fail Invalid { path: "", reason: "{@home} v {@away} isn't one of today's fixtures" }
   game = snapshot.fixtures.remove(at)
   snapshot.live.push(LiveEntry { home: game.home, away: game.away, score: (0, 0), minute: 0 })
-  snapshot.results.size + snapshot.live.size - 1
+  :match_at(snapshot.results.size + snapshot.live.size - 1)
 }
 
 fn Sides.change_live(
@@ -70,20 +97,20 @@ fn Sides.change_live(
   edit snapshot: Snapshot,
   minute: u8,
   change: fn(edit LiveEntry) fails Invalid,
-) -> Size {
+) -> Subject {
   at = @find_live(snapshot)
   edit game = snapshot.live[at]
   change(edit game)
   game.minute = max(game.minute, minute)  // An event that arrives late doesn't turn the clock back.
-  snapshot.results.size + at
+  :match_at(snapshot.results.size + at)
 }
 
-fn Sides.finish_match(self, edit snapshot: Snapshot, score: (u16, u16)) -> Size {
+fn Sides.finish_match(self, edit snapshot: Snapshot, score: (u16, u16)) -> Subject {
   at = @find_live(snapshot)
   check_no_fall("score", snapshot.live[at].score, score)
   game = snapshot.live.remove(at)
   snapshot.results.push(ResultEntry { home: game.home, away: game.away, score })
-  snapshot.results.size - 1
+  :match_at(snapshot.results.size - 1)
 }
 
 fn Sides.find_live(self, snapshot: Snapshot) -> Size {

@@ -1,6 +1,10 @@
 const sample = """
   \{
-    "teams": [], "tiebreakers": [], "zones": [], "matches_per_team": 0,
+    "teams": [
+      \{"name": "Ash", "scoring_rate": 1},
+      \{"name": "Birch", "scoring_rate": 1, "points_adjustment": -3}
+    ],
+    "tiebreakers": [], "zones": [], "matches_per_team": 0,
     "results": [\{"home": "Birch", "away": "Ash", "score": [0, 0]}],
     "live": [
       \{"home": "Ash", "away": "Birch", "score": [2, 1], "minute": 60, "dismissed": [1, 1]},
@@ -103,4 +107,30 @@ test "an event has just its own fields, with values that a snapshot could have" 
 test "the reason for an extra field has no line number of its own" {
   expect refusal(line("kick_off", `"minute": 0`, "Elm", "Fir"))
     == "minute: the name at column 53 isn't allowed here"
+}
+
+fn adjustment(team: Str, total: Str) -> Text {
+  "\{\"event\": \"adjustment\", \"team\": \"{team}\", \"points_adjustment\": {total}}"
+}
+
+test "an adjustment replaces its team's total, and changes nothing else" {
+  total = each(-2, 0, 3, -2_147_483_648, 2_147_483_647)
+  var expected = opening()
+  expected.teams[1].points_adjustment = i32(total)
+  expect after([adjustment(" BIRCH", "{total}")]) == expected
+  expect after([adjustment("Birch", "-9"), adjustment("birch", "{total}")]) == expected
+}
+
+test "an adjustment needs one of the teams, and a total that it doesn't have" {
+  expect refusal(adjustment("Oak", "-3")) == "team: Oak isn't one of the teams"
+  expect refusal(adjustment("Birch", "-3")) == "points_adjustment: is already -3"
+  expect refusal(adjustment("Ash", "0")) == "points_adjustment: is already 0"
+}
+
+test "an adjustment has just its three fields, and a total that a snapshot could have" {
+  expect refusal(`{"event": "adjustment", "team": "Birch"}`) == "points_adjustment: is needed"
+  expect refusal(`{"event": "adjustment", "points_adjustment": 1}`) == "team: is needed"
+  expect refusal(adjustment("Ash", `1, "home": "Ash"`)).starts_with("home: ")
+  total = each("-1.5", "null", `"1"`, "2147483648", "-2147483649")
+  expect refusal(adjustment("Birch", total)).starts_with("points_adjustment: ")
 }

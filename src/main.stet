@@ -86,7 +86,7 @@ fn follow(take input: io.Reader, take day: MatchDay, take listed: Listed, option
   while input.read_line() is some(line) {
     line_number += 1
     if line.trim().is_empty() { continue }
-    (event, game) = day.follow(line) catch e {
+    (event, subject) = day.follow(line) catch e {
       exit_code = report_error(1, "line {line_number}: {e.message()}")
       continue
     }
@@ -97,7 +97,7 @@ fn follow(take input: io.Reader, take day: MatchDay, take listed: Listed, option
       if options.json {
         feed.update(forecast, line_number, moves)
       } else {
-        report.update(forecast, event, game, moves)
+        report.update(forecast, event, subject, moves)
       }
     )
   }

@@ -1,7 +1,8 @@
 // A snapshot as the day's events have left it, and the league that a fresh run would read from it.
-import ./events { Event }
-import ./league { League, Match }
-import ./snapshot { Snapshot }
+import ./bounds
+import ./events { Event, Subject }
+import ./league { League }
+import ./snapshot { Invalid, Snapshot }
 
 pub type MatchDay { pub readonly snapshot: Snapshot, pub readonly league: League }
   claim @snapshot.to_league() returns fresh and identical(@league, fresh)
@@ -14,11 +15,12 @@ pub fn MatchDay.new(take snapshot: Snapshot) -> MatchDay uses nothing {
   MatchDay { snapshot, league }
 }
 
-// Applies a line's event, and returns what happened and its match as it now stands. The whole
-// snapshot is read again, since the order of the matches decides which random numbers each gets.
-pub fn MatchDay.follow(edit self, line: [u8]) -> (Event, Match) uses nothing {
+// Applies a line's event, and returns it with its subject. The whole snapshot is read again,
+// since the order of the matches decides which random numbers each gets.
+pub fn MatchDay.follow(edit self, line: [u8]) -> (Event, Subject) uses nothing {
   claim if fails { identical(self, old self) }
-  claim (old @snapshot).leads_to(@snapshot) and (old @snapshot).has_goals_kept_in(@snapshot)
+  claim if succeeds { result.0.may_change(old @snapshot, @snapshot) }
+  claim (old @snapshot).has_goals_kept_in(@snapshot)
 
   // So `odds.labels_stay` holds between any earlier moment of the day and this one.
   claim (old @league).leads_to(@league)
@@ -28,9 +30,27 @@ pub fn MatchDay.follow(edit self, line: [u8]) -> (Event, Match) uses nothing {
 
   event = events.parse(line)
   var changed = copy @snapshot
-  match_at = event.apply_to(edit changed)
+  subject = event.apply_to(edit changed)
   next = MatchDay.new(changed)
-  proof snapshot.reads_as_later(@snapshot, next.snapshot, @league, next.league)
+  if event is :adjustment(_) {
+    check_labels_stay(@league, next.league)
+  } else {
+    proof snapshot.reads_as_later(@snapshot, next.snapshot, @league, next.league)
+  }
+
   self = next
-  (event, @league.matches[match_at])
+  (event, subject)
+}
+
+// What's certain or eliminated has to stay so for the rest of the run. The bounds allow for any
+// result, but not for an adjustment.
+fn check_labels_stay(league: League, adjusted: League) {
+  regained = bounds.regained_place(bounds.possible_places(league), bounds.possible_places(adjusted))
+  if regained is some((team, place)) {
+    name = league.teams[team].name
+    fail Invalid {
+      path: "points_adjustment",
+      reason: "would undo {name}'s elimination from place {place}, so it needs a fresh snapshot",
+    }
+  }
 }

@@ -40,12 +40,56 @@ test "an event that would make a refused snapshot changes nothing" {
   expect day == before
 }
 
-type Kind = kick_off | clock | goal | dismissal | full_time
+fn adjustment(team: Str, total: Int) -> Text {
+  json.object()
+    .put("event", "adjustment")
+    .put("team", team)
+    .put("points_adjustment", total)
+    .finish()
+}
 
-// An event for the model. `totals` is its score or its dismissals.
-data Sent { kind: Kind, home: Text, away: Text, minute: u8, added: u8?, totals: (Int, Int) }
+test "an adjustment is refused from the point at which it would undo a label" {
+  var day = MatchDay.new(all_today(2, [(0, 1)]))
+  _ = day.follow(adjustment("A", 5))
+  _ = day.follow(adjustment("A", 4))
+  before = copy day
+
+  // B could now draw level, by winning.
+  expect day.follow(each(adjustment("A", 3), adjustment("B", 1))) fails Invalid {
+    reason: "would undo A's elimination from place 2, so it needs a fresh snapshot",
+    ..,
+  }
+
+  expect day == before
+}
+
+test "an adjustment can't undo another team's label, even for a place that's in no zone" {
+  var opening = all_today(3, [(0, 1), (0, 1), (0, 1)])
+  opening.zones = []
+  opening.teams[2].points_adjustment = 10
+  var day = MatchDay.new(opening)
+  expect day.follow(adjustment("C", 9)) fails Invalid {
+    reason: "would undo A's elimination from place 1, so it needs a fresh snapshot",
+    ..,
+  }
+}
+
+type Kind = kick_off | clock | goal | dismissal | full_time | adjustment
+
+// An event for the model. `totals` is its score or its dismissals. An adjustment gives `points` to
+// the home team.
+data Sent {
+  kind: Kind,
+  home: Text,
+  away: Text,
+  minute: u8,
+  added: u8?,
+  totals: (Int, Int),
+  points: i32,
+}
 
 fn Sent.line(self) -> Text {
+  if @kind is :adjustment { return adjustment(@home.lower_ascii(), @points) }
   var line =
     json.object().put("event", @kind.name).put("home", @home.lower_ascii()).put("away", @away)
   if @kind is :clock | :goal | :dismissal { line = line.put("minute", @minute) }
@@ -58,6 +102,7 @@ fn Sent.line(self) -> Text {
 // A plain model of a provider who edits the snapshot by hand. It's none if the event is refused.
 fn edited_by_hand(take given: Snapshot, sent: Sent) -> Snapshot? {
   (home, away) = (sent.home, sent.away)
+  if sent.kind is :adjustment { return adjusted_by_hand(given, home, sent.points) }
   if sent.kind is :kick_off {
     given.fixtures.remove(try given.fixtures.find(FixtureEntry { home, away, today: true }))
     if given.live.any(game => [game.home, game.away].any(team => team == home or team == away)) {
@@ -93,6 +138,16 @@ fn edited_by_hand(take given: Snapshot, sent: Sent) -> Snapshot? {
   given
 }
 
+fn adjusted_by_hand(given: Snapshot, name: Str, total: i32) -> Snapshot? {
+  var adjusted = given
+  for edit team in adjusted.teams {
+    if team.name == name { team.points_adjustment = total }
+  }
+
+  keeps_labels = settled_labels(adjusted.to_league()).has_all(settled_labels(given.to_league()))
+  if adjusted != given and keeps_labels { adjusted } else { none }
+}
+
 fn random_opening(edit rng: Rng) -> Snapshot {
   team_count = rng.between(2, 6)
   var opening = all_today(
@@ -111,7 +166,7 @@ fn random_opening(edit rng: Rng) -> Snapshot {
 
 // Many of these are refused, for each of the reasons.
 fn random_events(opening: Snapshot, edit rng: Rng) -> List<Sent> {
-  List.filled_by(80, _ => {
+  List.filled_by(96, _ => {
     game = opening.fixtures[rng.below(opening.fixtures.size)]
     Sent {
       kind: Kind.all[rng.below(Kind.all.size)],
@@ -120,8 +175,24 @@ fn random_events(opening: Snapshot, edit rng: Rng) -> List<Sent> {
       minute: u8(rng.below(100)),
       added: if rng.chance(0.5) { u8(rng.below(10)) } else { none },
       totals: (rng.below(6), rng.below(6)),
+      points: i32(rng.between(-6, 4)),
     }
   })
+}
+
+fn expect_subject(league: League, subject: Subject, sent: Sent) {
+  expect (subject is :team(_)) == (sent.kind is :adjustment)
+  match subject {
+    :team(id) => expect league.teams[id].name == sent.home
+    :match_at(at) => {
+      game = league.matches[at]
+      expect league.teams[game.home].name == sent.home and league.teams[game.away].name == sent.away
+      expect if sent.kind is :full_time { game.state is :finished } else { game.state is :live(_) }
+      if sent.kind is :goal | :full_time {
+        expect (game.score.home, game.score.away) == sent.totals
+      }
+    }
+  }
 }
 
 test "after any events, the league is that of a snapshot that was edited by hand" (seed: u32) {
@@ -131,12 +202,8 @@ test "after any events, the league is that of a snapshot that was edited by hand
   for sent in random_events(model, edit rng) {
     if edited_by_hand(model, sent) is some(edited) {
       model = edited
-      (_, game) = day.follow(sent.line())
-      expect model.teams[game.home].name == sent.home and model.teams[game.away].name == sent.away
-      expect if sent.kind is :full_time { game.state is :finished } else { game.state is :live(_) }
-      if sent.kind is :goal | :full_time {
-        expect (game.score.home, game.score.away) == sent.totals
-      }
+      (_, subject) = day.follow(sent.line())
+      expect_subject(day.league, subject, sent)
     } else {
       expect day.follow(sent.line()) fails Invalid { .. }
     }

@@ -1,7 +1,7 @@
 // Lays the odds out for a terminal.
 import printf
 import unicode
-import ./events { Event }
+import ./events { Event, Subject }
 import ./forecast { Forecast, least_trials_after_result }
 import ./league { League, Match, Outcome, Places, TeamId }
 import ./moves { Move }
@@ -29,11 +29,11 @@ pub fn text(forecast: Forecast) -> Text uses nothing {
   sections.join("\n")
 }
 
-// What one event did. `game` is its match, as it now stands.
-pub fn update(forecast: Forecast, event: Event, game: Match, moves: [Move]) -> Text uses nothing {
+// What one event did.
+pub fn update(forecast: Forecast, event: Event, subject: Subject, moves: [Move]) -> Text
+    uses nothing {
   league = forecast.odds.league
-  minute = if game.state is :live(progress) { ", {progress.minute}'" } else { "" }
-  var lines: List<List<Text>> = [["{event_title(event)}: {match_text(league, game)}{minute}"]]
+  var lines: List<List<Text>> = [["{event_title(event)}: {subject_text(league, subject)}"]]
   for move in moves {
     name = league.teams[move.team].name
     lines.push(["  {name}, {move.zone.name}: {move.before.text()} -> {move.after.text()}"])
@@ -44,11 +44,23 @@ pub fn update(forecast: Forecast, event: Event, game: Match, moves: [Move]) -> T
 }
 
 table event_title(event: Event) -> Str {
-  :kick_off(_)  => "Kick-off"
-  :clock(_)     => "Clock"
-  :goal(_)      => "Goal"
-  :dismissal(_) => "Dismissal"
-  :full_time(_) => "Full time"
+  :kick_off(_)   => "Kick-off"
+  :clock(_)      => "Clock"
+  :goal(_)       => "Goal"
+  :dismissal(_)  => "Dismissal"
+  :full_time(_)  => "Full time"
+  :adjustment(_) => "Adjustment"
+}
+
+fn subject_text(league: League, subject: Subject) -> Text {
+  match subject {
+    :match_at(at) => {
+      game = league.matches[at]
+      minute = if game.state is :live(progress) { ", {progress.minute}'" } else { "" }
+      "{match_text(league, game)}{minute}"
+    }
+    :team(id) => "{league.teams[id].name} {signed(league.teams[id].points_adjustment)}"
+  }
 }
 
 fn league_table(odds: Odds, order: [TeamId]) -> Text {
