@@ -51,6 +51,14 @@ def events(league):
         yield {"event": kind, **sides, **fields}
 
 
+def rulings(league):
+    """Yields deductions and appeals, and edits the snapshot for each one."""
+    for at, total in [(0, -10), (19, 4), (0, -6), (19, 0), (1, -(2**31)), (18, 2**31 - 1)]:
+        team = league["teams"][at]
+        team["points_adjustment"] = total
+        yield {"event": "adjustment", "team": team["name"], "points_adjustment": total}
+
+
 def fresh_odds(league):
     return json.loads(subprocess.check_output(COMMAND, input=json.dumps(league).encode()))
 
@@ -70,8 +78,7 @@ def is_move(before, after):
     return len(labels) == 2 and labels not in [{"unlikely", "<0.1%"}, {"likely", ">99.9%"}]
 
 
-def check_day(source):
-    league = opening_snapshot()
+def check_day(source, league, events_of):
     with open("league.json", "w") as file:
         json.dump(league, file)
     command = COMMAND + ["--events", source, "league.json"]
@@ -80,7 +87,7 @@ def check_day(source):
         assert json.loads(run.stdout.readline()) == {"line": 0, "moves": [], "odds": odds}
         listed = zone_chances(odds)
         with run.stdin if source == "-" else open(source, "w") as pipe:
-            for line, event in enumerate(events(league), 1):
+            for line, event in enumerate(events_of(league), 1):
                 print(json.dumps(event), file=pipe, flush=True)
                 odds, moves = fresh_odds(league), []
                 for (team, zone), after in zone_chances(odds).items():
@@ -95,6 +102,7 @@ def check_day(source):
 
 # The next event is only sent once the last update has come, so one that's held back would hang.
 signal.alarm(120)
-check_day("-")
+check_day("-", opening_snapshot(), events)
 os.mkfifo("events.pipe")
-check_day("events.pipe")
+check_day("events.pipe", opening_snapshot(), events)
+check_day("-", snapshot(20, 15), rulings)
