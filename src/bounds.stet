@@ -170,6 +170,11 @@ pub fn possible_places(league: League) -> List<Places> {
 
 // Finds a team that's eliminated from a place by the first bounds, but not by the second.
 pub fn regained_place(before: [Places], after: [Places]) -> (TeamId, Int)? {
+  require before.size == after.size
+  claim (result is none) == every team, had in before {
+    had.first <= after[team].first and after[team].last <= had.last
+  }
+
   for team, had in before {
     if after[team].first < had.first { return (team, after[team].first) }
     if after[team].last > had.last { return (team, after[team].last) }

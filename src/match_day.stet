@@ -21,11 +21,14 @@ pub fn MatchDay.follow(edit self, line: [u8]) -> (Event, Subject) uses nothing {
   claim if fails { identical(self, old self) }
   claim if succeeds { result.0.may_change(old @snapshot, @snapshot) }
   claim (old @snapshot).has_goals_kept_in(@snapshot)
+  claim if succeeds {
+    result.0 is :adjustment(_) or (old @league).leads_to(@league)
+  }
 
   // So `odds.labels_stay` holds between any earlier moment of the day and this one.
-  claim (old @league).leads_to(@league)
+  claim bounds.never_widen(old @league, @league)
   claim every earlier: League {
-    if earlier.leads_to(old @league) { earlier.leads_to(@league) }
+    if bounds.never_widen(earlier, old @league) { bounds.never_widen(earlier, @league) }
   }
 
   event = events.parse(line)
@@ -36,6 +39,7 @@ pub fn MatchDay.follow(edit self, line: [u8]) -> (Event, Subject) uses nothing {
     check_labels_stay(@league, next.league)
   } else {
     proof snapshot.reads_as_later(@snapshot, next.snapshot, @league, next.league)
+    proof bounds.only_narrow(@league, next.league)
   }
 
   self = next
@@ -45,6 +49,8 @@ pub fn MatchDay.follow(edit self, line: [u8]) -> (Event, Subject) uses nothing {
 // What's certain or eliminated has to stay so for the rest of the run. The bounds allow for any
 // result, but not for an adjustment.
 fn check_labels_stay(league: League, adjusted: League) {
+  claim succeeds == bounds.never_widen(league, adjusted)
+
   regained = bounds.regained_place(bounds.possible_places(league), bounds.possible_places(adjusted))
   if regained is some((team, place)) {
     name = league.teams[team].name

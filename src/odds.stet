@@ -87,10 +87,8 @@ pub fn Odds.chance(self, team: TeamId, places: Places) -> Chance {
 
 // What's certain or eliminated stays so at every later moment, whatever the trials saw.
 pub proof fn labels_stay(before: Odds, after: Odds, team: TeamId, places: Places) {
-  require before.league.leads_to(after.league), team < before.league.teams.size
+  require bounds.never_widen(before.league, after.league), team < before.league.teams.size
   claim if before.chance(team, places) returns was {
     if after.chance(team, places) returns now { was is not :certain | :eliminated or now == was }
   }
-
-  bounds.only_narrow(before.league, after.league, before.possible_places, after.possible_places)
 }
