@@ -79,7 +79,7 @@ These are its first two updates, and its last:
       Carwick, Relegation: 86.4% -> certain
       Dunmere, Relegation: 13.6% -> eliminated
 
-Each line is a JSON object with `event`, `home` and `away`. Names and values follow the snapshot's rules.
+Each line is a JSON object with `event`, and all but an `adjustment` have `home` and `away`. Names and values follow the snapshot's rules.
 
 | `event` | Other fields | What it does |
 |-|-|-|
@@ -88,8 +88,23 @@ Each line is a JSON object with `event`, `home` and `away`. Names and values fol
 | `goal` | `minute`, `score` | Sets them. |
 | `dismissal` | `minute`, `dismissed` | Sets them. |
 | `full_time` | `score` | The match goes to the end of `results` with that score. |
+| `adjustment` | `team`, `points_adjustment` | Sets that team's `points_adjustment`. |
 
-All but `kick_off` need the match to be live, and none moves another match's clock. An event with an earlier minute than its match's still counts, but leaves the minute alone. `score` and `dismissed` are the match's totals. A `goal` or a `dismissal` must raise at least one side's, and neither may ever fall. So **a disallowed goal needs a fresh snapshot,** and a new run.
+All but `kick_off` and `adjustment` need the match to be live, and none moves another match's clock. An event with an earlier minute than its match's still counts, but leaves the minute alone. `score` and `dismissed` are the match's totals. A `goal` or a `dismissal` must raise at least one side's, and neither may ever fall. So **a disallowed goal needs a fresh snapshot,** and a new run.
+
+An `adjustment` docks a team points, or gives some back:
+
+    {"event": "adjustment", "team": "Ashford", "points_adjustment": -1}
+
+As the first event on the same snapshot, that prints:
+
+    Adjustment: Ashford -1
+      Ashford, Title: 52.2% -> 8.9%
+      Brookley, Title: 47.8% -> 91.1%
+
+The number is the team's total for the season, and replaces the one in the snapshot or an earlier event, so -2 after -3 gives one point back. It must differ from the total that the team has, which is 0 if it was given none. The team needn't be playing today. As in a snapshot, it doesn't count in head-to-head mini tables.
+
+A team's chance that's certain or eliminated stays so for the whole run. So **an adjustment that would undo one is refused, and needs a fresh snapshot** and a new run. That goes for every team and every place, in a zone or not, so it's common late in a season. Here -3 would be refused, with `points_adjustment: would undo Ashford's elimination from place 4, so it needs a fresh snapshot`. A label under "If home win" and the like supposes the adjustments as they stand, and an accepted one can undo it.
 
 A line is refused if it's malformed, has a missing or extra field, breaks one of those rules, or would make a snapshot that's refused. It changes nothing, and gets a line on standard error, such as `league-odds: line 2: score: is already 2-1`. The run goes on, and exits with 1 at the end. Blank lines are counted but skipped. If FILE can't be opened, or both it and the snapshot are standard input, the exit code is 2 and no odds are printed.
 
@@ -104,14 +119,14 @@ Each update takes as long as a fresh run. A file is only read as far as it went 
 - Odds are laid out only if each team has exactly its number among the matches that were read. The count is checked on every run, and that check refuses no schedule whose counts are right.
 - Every trial fills each place exactly once, and a team with more points always finishes higher.
 - No trial takes away a goal that's been scored, or changes a finished match.
-- A chance is certain or eliminated only when the points bounds say so. No way of finishing the listed matches, or of breaking ties, can make that label false.
+- A chance is certain or eliminated only when the points bounds say so, with the adjustments as they stand. No way of finishing the listed matches, or of breaking ties, can make that label false.
 - Under "If home win" and the like, no ending in which the match has that result, by any score, can make certain or eliminated false.
 - As many trials are played as were asked for, and each is counted once. The counts behind a team's chance are those of the trials in which it finished there. After a result, they come from just the trials that had that result, and the result's own chance is their share of all the trials.
 - A finish is worded as unlikely or eliminated just when no trial had it, and as likely or certain just when every trial had it. The same goes after a result, of the trials that had that result, unless it reads "too few trials".
 - A chance after a result is certain or eliminated whenever the bounds settle it. Otherwise it reads "too few trials" just when fewer than 100 trials had that result. A team's own chances never read so.
 - After any events, the league that's kept is just what checking and reading the snapshot as they left it gives. A refused line changes neither.
-- No event takes a goal away from a live match in the snapshot, or changes one of its results, its teams or its rules.
-- Once a team's chance of a place or a zone is certain or eliminated, it stays so after any later events, whatever the trials see.
+- No event takes a goal away from a live match in the snapshot, or changes one of its results or its rules. Only an adjustment changes a team. It sets the named team's `points_adjustment` to its number, and changes nothing else in the snapshot: no match, and no other team.
+- Once a team's chance of a place or a zone is certain or eliminated, it stays so after any later events, whatever the trials see. Every adjustment is checked for that, and the check refuses only one that would put a place back within some team's bounds.
 
 The proofs start from the teams, matches and events that were read, and stop at each chance and its word. They're about runs that finish, and don't rule out a crash. The compiler also checks that parsing the snapshot, applying an event, playing the trials and laying out the odds can't use the clock, a file or unseeded random numbers.
 
@@ -124,6 +139,6 @@ The proofs start from the teams, matches and events that were read, and stop at 
 - That the bounds are as tight as comparing two teams at a time allows, on every ending of small leagues.
 - Which matches count as today's. Which of them matter most, for which zone and by what swing, against a slow model, and against the known swing of a season's last match.
 - Reading an event, which lines are accepted, and just what each one changes, against a plain model of editing the snapshot by hand.
-- That each update is played from the league that's kept, with the run's trials and seed, and is written before the next line is read. A 20-team day goes through real pipes, and each update is compared with a fresh run.
+- That each update is played from the league that's kept, with the run's trials and seed, and is written before the next line is read. A 20-team day and a run of adjustments go through real pipes, and each update is compared with a fresh run.
 - Which chances an update lists as moves, and its heading.
 - That a seed repeats its odds, on one core or several.
