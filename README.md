@@ -116,17 +116,20 @@ Each update takes as long as a fresh run. A file is only read as far as it went 
 
 ## What's proved
 
-- Odds are laid out only if each team has exactly its number among the matches that were read. The count is checked on every run, and that check refuses no schedule whose counts are right.
+- Odds are printed only if each team has exactly its number of matches. That's checked on every run, and the check refuses no schedule whose counts are right.
 - Every trial fills each place exactly once, and a team with more points always finishes higher.
 - No trial takes away a goal that's been scored, or changes a finished match.
-- A chance is certain or eliminated only when the points bounds say so, with the adjustments as they stand. No way of finishing the listed matches, or of breaking ties, can make that label false.
-- Under "If home win" and the like, no ending in which the match has that result, by any score, can make certain or eliminated false.
-- As many trials are played as were asked for, and each is counted once. The counts behind a team's chance are those of the trials in which it finished there. After a result, they come from just the trials that had that result, and the result's own chance is their share of all the trials.
-- A finish is worded as unlikely or eliminated just when no trial had it, and as likely or certain just when every trial had it. The same goes after a result, of the trials that had that result, unless it reads "too few trials".
-- A chance after a result is certain or eliminated whenever the bounds settle it. Otherwise it reads "too few trials" just when fewer than 100 trials had that result. A team's own chances never read so.
-- After any events, the league that's kept is just what checking and reading the snapshot as they left it gives. A refused line changes neither.
-- No event takes a goal away from a live match in the snapshot, or changes one of its results or its rules. Only an adjustment changes a team. It sets the named team's `points_adjustment` to its number, and changes nothing else in the snapshot: no match, and no other team.
-- Once a team's chance of a place or a zone is certain or eliminated, it stays so after any later events, whatever the trials see. Every adjustment is checked for that, and the check refuses only one that would put a place back within some team's bounds.
+- A chance is certain or eliminated only when the points bounds say so. No way of finishing the listed matches, or of breaking ties, can make that label false.
+- Under "If home win" and the like, certain or eliminated holds however the season ends, as long as the match has that result, by any score.
+- As many trials are played as were asked for, and each is counted once. A percentage comes from the share of the trials that had that finish or result. Under "If home win" and the like, only the trials with that result count.
+- A finish reads unlikely or eliminated exactly when no trial had it, and likely or certain exactly when every trial had it. The same goes after a result that some trial had, unless the chance reads "too few trials".
+- A chance after a result is certain, or is eliminated, or rests on at least 100 trials that had that result, or reads "too few trials". It reads so only when there were fewer than 100. A team's own chances never read so.
+- After any events, the run holds the same teams, matches and rules that a fresh run would read from the snapshot as the events left it. A refused line changes none of them. That the printed odds then equal a fresh run's is only tested.
+- No event takes away a goal, or changes a finished match or the league's rules.
+- Only an adjustment changes a team. It sets the named team's `points_adjustment`, and changes no match and no other team.
+- Once a team's own chance of a place or a zone is certain or eliminated, it stays so for the rest of the run. Every adjustment is checked for that, and the check refuses only one that would give some team back a place that it's eliminated from.
+
+Certain and eliminated suppose the adjustments as they stand. They don't allow for a later ruling, or for one that was refused, so a label can stay in the run after it has stopped being true of the real league.
 
 The proofs start from the teams, matches and events that were read, and stop at each chance and its word. They're about runs that finish, and don't rule out a crash. The compiler also checks that parsing the snapshot, applying an event, playing the trials and laying out the odds can't use the clock, a file or unseeded random numbers.
 
@@ -137,8 +140,9 @@ The proofs start from the teams, matches and events that were read, and stop at 
 - The tiebreakers and mini tables, against a slow model, with up to 20 teams.
 - That trials have the right odds. Each factor in a scoring rate is checked, and single matches and a small season are compared with exactly computed chances.
 - That the bounds are as tight as comparing two teams at a time allows, on every ending of small leagues.
+- That a chance under "If home win" and the like does read certain or eliminated when that result would settle it on points.
 - Which matches count as today's. Which of them matter most, for which zone and by what swing, against a slow model, and against the known swing of a season's last match.
 - Reading an event, which lines are accepted, and just what each one changes, against a plain model of editing the snapshot by hand.
-- That each update is played from the league that's kept, with the run's trials and seed, and is written before the next line is read. A 20-team day and a run of adjustments go through real pipes, and each update is compared with a fresh run.
+- That each update has the odds of a fresh run with the same trials and seed, and is written before the next line is read. A 20-team day and a run of adjustments go through real pipes, and each update is compared with a fresh run.
 - Which chances an update lists as moves, and its heading.
 - That a seed repeats its odds, on one core or several.
