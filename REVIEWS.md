@@ -25,3 +25,26 @@ Each of these could hurt a user, worst first. The snapshot is examples/last-day.
 6. **A "certain" under "If home win" can be undone without being listed.** Ashford's title is certain if it beats Dunmere. Ashford -2 is accepted, and after a 2-1 win the title reads 18.8%. The ticket's cases ask for this.
 7. **First-half added time can't be taken back.** README.md asks for minute 45 until the second half. If a feed sends 45+7 as 52, the second half's 46 is taken as late, and the match stays at 52'.
 8. **Turkish capitals don't match.** NOTES.md says that names match without regard to case, but that's by Unicode's default rules. An event for `KASIMPAŞA` is refused as an unknown team when the team is `Kasımpaşa`.
+
+## 2027-01-08, at 52c8f62
+
+**No bug found.** This review looked where the one above didn't, and mostly ran the `stet release` build.
+
+### What was tried
+- Big ties: 500 finished leagues of 8 to 36 teams, on at most three points totals, with random tiebreakers, and half with uneven schedules. The table's order and every place's chance agreed with a separate model. `reapply_head_to_head` changed the answer in 94 of them.
+- "Matters most" with ten matches at once: 12 late-season days of 20 teams, against a separate simulation of 150,000 trials. All 660 rows, "Top N" ones included, had a swing within 1 point, and chances after a result within sampling noise. No match was wrongly left out by more than 0.9 points. At handball's 28 goals a side, the worst swing read 6.0 for a true 4.3.
+- Seeds: 381 of 400 were within 0.7 points of the exact chance, which is README.md's 19 in 20, and 20 million trials were within 0.01. Both builds gave the same JSON on six seasons.
+- Events from a socket, a terminal and a non-blocking pipe a byte at a time. Slow readers, closed standard streams, signals, CR LF, UTF-16, reordered and escaped fields, a 50 MB line and 200,000 refused lines.
+- Names with wide characters, line breaks, escapes and direction overrides, in text and JSON.
+- A run of 3,000 updates stayed at 13 MB. A whole 36-team season that's nearly all draws, with all nine tiebreakers, took 5 s.
+
+### For the owner to decide
+These follow the rules as written, but could hurt a user. They're worst first, and the eight above are still open. The snapshot is examples/last-day.json unless another is given.
+
+1. **A wrong full time can't be corrected, so the wrong champion stays certain.** Send full times of Ashford 2-1 Dunmere, its correction to 1-2, and Brookley 1-0 Carwick. The correction is refused with only `Ashford v Dunmere isn't live`, and Ashford's title stays certain when Brookley has won it. Should a full time that contradicts a result say that it needs a fresh snapshot?
+2. **A lost `kick_off` loses the whole match,** though totals make up for other lost events. Make Ashford v Dunmere a fixture today, and send its goal for 0-1, its full time and Brookley's 1-0 full time. The first two are refused, and Ashford's title reads 64.0% when it's eliminated. A goal that arrives just before its kick-off is dropped too. Only standard error and the final exit code say so.
+3. **A mini table counts against a team that never met the others, with no warning.** Take teams A to F with two matches each, `head_to_head_points` and then `goal_difference`, and the results A 0-0 B, A 1-0 D, B 1-0 E, C 9-0 F, C 0-0 D and E 0-0 F. A, B and C have 4 points. C is third in every trial, with +9 to their +1, since their draw gives each a head-to-head point. A league that skips head-to-head unless all have met can't say so.
+4. **A mistyped minute sticks, with no warning.** In Ashford's match, send a `clock` at 171 and then its correction to 71, which is taken as late. Ashford's title stays at 20.6%, not about 52%, and the exit code is 0.
+5. **Sampling noise can be listed as a move.** Make both live matches fixtures today, and send Brookley's `kick_off` with `--seed 42`. No true chance changes, but it lists `Ashford, Title: 78.1% -> 79.1%`. With the default seed, the ten kick-offs of two 20-team last days listed five such moves, of up to 1.6 points.
+6. **Two zones may share a name, and then their moves can't be told apart.** With "Play-off" for both place 1 and place 2, Ashford's goal for 2-1 at 78' lists `Ashford, Play-off: 52.2% -> 94.2%` and `Ashford, Play-off: 47.8% -> 5.8%`.
+7. **Of two `--events` options, the first is dropped, with no warning.** `--events first-half.jsonl --events second-half.jsonl` reads only the second, even if the first doesn't exist.
