@@ -373,8 +373,8 @@ test "a refused line gets its number and reason, and the run goes on" with scena
     events = """
       \{"event": "goal", "home": "Ashford", "away": "Dunmere", "minute": 78, "score": [2, 1]}
       \{"event": "goal", "home": "Ashford", "away": "Dunmere", "minute": 94, "score": [2, 1]}
-      \{"event": "goal", "home": "Ashford", "away": "Dunmere", "minute": 94, "score": [1, 3]}
-      \{"event": "full_time", "home": "Brookley", "away": "Carwick", "score": [0, 0]}
+      \{"event": "goal", "home": "Ashford", "away": "Dunmere", "minute": 60, "score": [1, 1]}
+      \{"event": "full_time", "home": "Carwick", "away": "Brookley", "score": [1, 1]}
       \{"event":"goal"
       \{"event": "clock", "home": "Ashford", "away": "Dunmere", "minute": 94, "score": [2, 1]}
       \{"event": "clock", "home": "Dunmere", "away": "Ashford", "minute": 94}
@@ -401,8 +401,8 @@ test "a refused line gets its number and reason, and the run goes on" with scena
       """
     stderr = """
       league-odds: line 2: score: is already 2-1
-      league-odds: line 3: score: can't fall from 2-1 to 1-3
-      league-odds: line 4: score: can't fall from 1-0 to 0-0
+      league-odds: line 3: score: can't fall from 2-1 to 1-1
+      league-odds: line 4: Carwick v Brookley isn't live
       league-odds: line 5: must be JSON, but ends too soon
       league-odds: line 6: score: the name at column 72 isn't allowed here
       league-odds: line 7: Dunmere v Ashford isn't live
@@ -566,7 +566,7 @@ test "events keep to the snapshot's rules, and a move can be exactly one point" 
   })
 }
 
-test "blank lines are counted but skipped, and no line can stop the run" with scenarios {
+test "blank lines are counted but skipped, and bad UTF-8 doesn't stop the run" with scenarios {
   with_tool(() => {
     followed =
       updates(not_started, concat(["\n \t\r\n", [0xff], "\n{kick_off}\r\n"]), "--trials 100")
@@ -946,15 +946,23 @@ test "a deduction can undo what was only certain after a result" with scenarios 
   })
 }
 
-test "an adjustment that would undo a label is refused, and leaves no trace" with scenarios {
+test "an adjustment that would undo a label ends the run, with its input open" with scenarios {
   with_tool(() => {
-    ruling = `{"event": "adjustment", "team": "Ashford", "points_adjustment": -3}`
+    events = """
+      \{"event": "adjustment", "team": "Ashford", "points_adjustment": -3}
+      \{"event": "full_time", "home": "Ashford", "away": "Dunmere", "score": [2, 1]}
+      \{"event": "full_time", "home": "Brookley", "away": "Carwick", "score": [1, 0]}
+
+      """
+    command = each("--events - league.json --json", "--events - league.json")
+    opening = run_command(command).stdout
+    process = start_command(command)
+    process.type_text(events)
+    expect process.wait_for_exit(1m) == 4
+    expect process.stdout() == opening
+
     message = "line 1: points_adjustment: would undo Ashford's elimination from place 4"
-    expect updates(last_day, concat([ruling, "\n", last_day_events]), "--trials 1000")
-      == CommandResult {
-        ..refused("{message}, so it needs a fresh snapshot"),
-        stdout: updates(last_day, last_day_events, "--trials 1000").stdout,
-      }
+    expect process.stderr() == "league-odds: {message}, so it needs a fresh snapshot\n"
   })
 }
 
@@ -998,5 +1006,112 @@ test "with --json, an adjustment has its moves and the odds of a fresh run" with
 
           """,
       }
+  })
+}
+
+test "a full time without a disallowed goal ends the run" with scenarios {
+  with_tool(() => {
+    events = """
+      \{"event": "goal", "home": "Ashford", "away": "Dunmere", "minute": 78, "score": [2, 1]}
+      \{"event": "full_time", "home": "Ashford", "away": "Dunmere", "score": [1, 1]}
+      \{"event": "full_time", "home": "Brookley", "away": "Carwick", "score": [1, 0]}
+      """
+    stdout = """
+
+      Goal: Ashford 2-1 Dunmere, 78'
+        Ashford, Title: 52.2% -> 94.2%
+        Brookley, Title: 47.8% -> 5.8%
+        Carwick, Relegation: 47.8% -> 5.8%
+        Dunmere, Relegation: 52.2% -> 94.2%
+
+      """
+    stderr = """
+      league-odds: line 2: score: can't fall from 2-1 to 1-1, so it needs a fresh snapshot
+
+      """
+    expect updates(last_day, events) == CommandResult { exit_code: 4, stdout, stderr }
+  })
+}
+
+test "a goal that raises one total and lowers the other ends the run" with scenarios {
+  with_tool(() => {
+    events = """
+      \{"event": "goal", "home": "Ashford", "away": "Dunmere", "minute": 78, "score": [2, 1]}
+      \{"event": "goal", "home": "Ashford", "away": "Dunmere", "minute": 94, "score": [2, 1]}
+      \{"event": "goal", "home": "Ashford", "away": "Dunmere", "minute": 94, "score": [1, 3]}
+      \{"event": "full_time", "home": "Brookley", "away": "Carwick", "score": [0, 0]}
+      \{"event":"goal"
+      \{"event": "clock", "home": "Ashford", "away": "Dunmere", "minute": 94, "score": [2, 1]}
+      \{"event": "clock", "home": "Dunmere", "away": "Ashford", "minute": 94}
+      \{"event": "clock", "home": "Ashford", "away": "Dunmere", "minute": 79}
+      \{"event": "full_time", "home": "Ashford", "away": "Dunmere", "score": [2, 1]}
+      \{"event": "goal", "home": "Ashford", "away": "Dunmere", "minute": 95, "score": [2, 2]}
+      """
+    stdout = """
+
+      Goal: Ashford 2-1 Dunmere, 78'
+        Ashford, Title: 52.2% -> 94.2%
+        Brookley, Title: 47.8% -> 5.8%
+        Carwick, Relegation: 47.8% -> 5.8%
+        Dunmere, Relegation: 52.2% -> 94.2%
+
+      """
+    stderr = """
+      league-odds: line 2: score: is already 2-1
+      league-odds: line 3: score: can't fall from 2-1 to 1-3, so it needs a fresh snapshot
+
+      """
+    expect updates(last_day, events) == CommandResult { exit_code: 4, stdout, stderr }
+  })
+}
+
+test "a corrected full time ends the run, but a resent line doesn't" with scenarios {
+  with_tool(() => {
+    events = """
+      \{"event": "goal", "home": "Ashford", "away": "Dunmere", "minute": 78, "score": [2, 1]}
+      \{"event": "goal", "home": "Ashford", "away": "Dunmere", "minute": 94, "score": [2, 1]}
+      \{"event": "goal", "home": "Ashford", "away": "Dunmere", "minute": 30, "score": [1, 0]}
+      \{"event":"goal"
+      \{"event": "clock", "home": "Ashford", "away": "Dunmere", "minute": 94, "score": [2, 1]}
+      \{"event": "clock", "home": "Dunmere", "away": "Ashford", "minute": 94}
+      \{"event": "clock", "home": "Ashford", "away": "Dunmere", "minute": 79}
+      \{"event": "full_time", "home": "Ashford", "away": "Dunmere", "score": [2, 1]}
+      \{"event": "goal", "home": "Ashford", "away": "Dunmere", "minute": 95, "score": [2, 2]}
+      \{"event": "full_time", "home": "Ashford", "away": "Dunmere", "score": [2, 1]}
+      \{"event": "clock", "home": "Brookley", "away": "Carwick", "minute": 85}
+      \{"event": "full_time", "home": "Ashford", "away": "Dunmere", "score": [1, 2]}
+      \{"event": "full_time", "home": "Brookley", "away": "Carwick", "score": [1, 0]}
+      """
+    stdout = """
+
+      Goal: Ashford 2-1 Dunmere, 78'
+        Ashford, Title: 52.2% -> 94.2%
+        Brookley, Title: 47.8% -> 5.8%
+        Carwick, Relegation: 47.8% -> 5.8%
+        Dunmere, Relegation: 52.2% -> 94.2%
+
+      Clock: Ashford 2-1 Dunmere, 79'
+
+      Full time: Ashford 2-1 Dunmere
+        Ashford, Title: 94.2% -> certain
+        Brookley, Title: 5.8% -> eliminated
+        Carwick, Relegation: 5.8% -> unlikely
+        Dunmere, Relegation: 94.2% -> likely
+
+      Clock: Brookley 1-0 Carwick, 85'
+
+      """
+    stderr = """
+      league-odds: line 2: score: is already 2-1
+      league-odds: line 3: score: can't fall from 2-1 to 1-0
+      league-odds: line 4: must be JSON, but ends too soon
+      league-odds: line 5: score: the name at column 72 isn't allowed here
+      league-odds: line 6: Dunmere v Ashford isn't live
+      league-odds: line 9: Ashford v Dunmere isn't live
+      league-odds: line 10: Ashford v Dunmere isn't live
+      league-odds: line 12: score: Ashford v Dunmere isn't live, and has no result of 1-2, so it needs a fresh snapshot
+
+      """
+    expect updates(last_day, events) == CommandResult { exit_code: 4, stdout, stderr }
   })
 }

@@ -100,9 +100,24 @@ def check_day(source, league, events_of):
         assert run.stdout.read() == "" and run.wait() == 0
 
 
+def check_ends_with_the_pipe_open(source):
+    league = opening_snapshot()
+    with open("league.json", "w") as file:
+        json.dump(league, file)
+    correction = {"event": "full_time", **league["results"][0], "score": [20, 20]}
+    command = COMMAND + ["--events", source, "league.json"]
+    with subprocess.Popen(command, stdin=subprocess.PIPE, stdout=subprocess.PIPE, text=True) as run:
+        assert json.loads(run.stdout.readline())["line"] == 0
+        with run.stdin if source == "-" else open(source, "w") as pipe:
+            print(json.dumps(correction), file=pipe, flush=True)
+            assert run.wait(timeout=20) == 4 and run.stdout.read() == ""
+
+
 # The next event is only sent once the last update has come, so one that's held back would hang.
 signal.alarm(120)
 check_day("-", opening_snapshot(), events)
 os.mkfifo("events.pipe")
 check_day("events.pipe", opening_snapshot(), events)
 check_day("-", snapshot(20, 15), rulings)
+check_ends_with_the_pipe_open("-")
+check_ends_with_the_pipe_open("events.pipe")
