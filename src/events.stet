@@ -29,6 +29,11 @@ pub data Adjustment { team: Text, points_adjustment: i32 }
 // What an event changed. A match's position counts the results and then the live matches.
 pub type Subject = match_at(Size) | team(TeamId)
 
+// A refusal that shows that the run no longer matches the real league, so it can't go on.
+pub data Contradiction { path: Text, reason: Text }
+
+pub fn Contradiction.message(self) -> Text { "{@path}: {@reason}, so it needs a fresh snapshot" }
+
 pub fn parse(line: [u8]) -> Event uses nothing {
   snapshot.decode<Event>(line) catch e {
     // The decoder sees one line at a time, so its own line number would be wrong.
@@ -40,6 +45,7 @@ pub fn parse(line: [u8]) -> Event uses nothing {
 pub fn Event.apply_to(self, edit snapshot: Snapshot) -> Subject uses nothing {
   claim if succeeds { (old snapshot).has_goals_kept_in(snapshot) }
   claim if succeeds { @may_change(old snapshot, snapshot) }
+  claim if fails Invalid { .. } { @is_safe_to_skip(old snapshot) }
 
   match self {
     :kick_off(sides) => sides.start_match(edit snapshot)
@@ -70,6 +76,25 @@ pub spec fn Event.may_change(self, before: Snapshot, after: Snapshot) -> Bool {
     adjusted = Team { ..team, points_adjustment: adjustment.points_adjustment }
     name_key(team.name) == name_key(adjustment.team)
       and identical(after.teams[..], before.teams.with_item_at(id, adjusted))
+  }
+}
+
+// Whether going on without this event loses no goal of a live match, and no final score of a match
+// that has kicked off.
+spec fn Event.is_safe_to_skip(self, snapshot: Snapshot) -> Bool {
+  match self {
+    :goal(goal) => {
+      live = snapshot.live.filter(game => goal.sides.value.are(game.home, game.away))
+      live.is_empty()
+        or live.any(game => game.score.0 >= goal.score.0 and game.score.1 >= goal.score.1)
+    }
+    :full_time(full_time) => {
+      sides = full_time.sides.value
+      results = snapshot.results.filter(game => sides.are(game.home, game.away))
+      not snapshot.live.any(game => sides.are(game.home, game.away))
+        and (results.is_empty() or results.any(game => game.score == full_time.score))
+    }
+    else => true
   }
 }
 

@@ -5,6 +5,7 @@
 import cli
 import io
 import system
+import ./events { Contradiction }
 import ./feed
 import ./forecast { Forecast }
 import ./match_day { MatchDay }
@@ -29,6 +30,11 @@ claim before report.update(forecast, _, _, _) {
 claim before feed.update(forecast, _, _) {
   any Snapshot.to_league(_) returned league { identical(forecast.odds.league, league) }
 }
+
+// No odds are printed after a line that needs a fresh snapshot, and no more lines are waited for.
+claim before print(_) { MatchDay.follow never failed Contradiction { .. } }
+claim before io.Reader.read_line { MatchDay.follow never failed Contradiction { .. } }
+claim never uses Stdout except [print, cli.read, cli.report]
 
 // Plays out the rest of a season many times, and prints each team's chance of each place.
 data Options {
@@ -87,7 +93,11 @@ fn follow(take input: io.Reader, take day: MatchDay, take listed: Listed, option
     line_number += 1
     if line.trim().is_empty() { continue }
     (event, subject) = day.follow(line) catch e {
-      exit_code = report_error(1, "line {line_number}: {e.message()}")
+      exit_code = match e {
+        Invalid(mistake) => report_error(1, "line {line_number}: {mistake.message()}")
+        Contradiction(found) => report_error(1, "line {line_number}: {found.message()}")
+      }
+
       continue
     }
 

@@ -1,8 +1,8 @@
 // A snapshot as the day's events have left it, and the league that a fresh run would read from it.
 import ./bounds
-import ./events { Event, Subject }
+import ./events { Contradiction, Event, Subject }
 import ./league { League }
-import ./snapshot { Invalid, Snapshot }
+import ./snapshot { Snapshot }
 
 pub type MatchDay { pub readonly snapshot: Snapshot, pub readonly league: League }
   claim @snapshot.to_league() returns fresh and identical(@league, fresh)
@@ -54,9 +54,9 @@ fn check_labels_stay(league: League, adjusted: League) {
   regained = bounds.regained_place(bounds.possible_places(league), bounds.possible_places(adjusted))
   if regained is some((team, place)) {
     name = league.teams[team].name
-    fail Invalid {
+    fail Contradiction {
       path: "points_adjustment",
-      reason: "would undo {name}'s elimination from place {place}, so it needs a fresh snapshot",
+      reason: "would undo {name}'s elimination from place {place}",
     }
   }
 }

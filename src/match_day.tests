@@ -55,8 +55,8 @@ test "an adjustment is refused from the point at which it would undo a label" {
   before = copy day
 
   // B could now draw level, by winning.
-  expect day.follow(each(adjustment("A", 3), adjustment("B", 1))) fails Invalid {
-    reason: "would undo A's elimination from place 2, so it needs a fresh snapshot",
+  expect day.follow(each(adjustment("A", 3), adjustment("B", 1))) fails Contradiction {
+    reason: "would undo A's elimination from place 2",
     ..,
   }
 
@@ -68,8 +68,8 @@ test "an adjustment can't undo another team's label, even for a place that's in 
   opening.zones = []
   opening.teams[2].points_adjustment = 10
   var day = MatchDay.new(opening)
-  expect day.follow(adjustment("C", 9)) fails Invalid {
-    reason: "would undo A's elimination from place 1, so it needs a fresh snapshot",
+  expect day.follow(adjustment("C", 9)) fails Contradiction {
+    reason: "would undo A's elimination from place 1",
     ..,
   }
 }
@@ -148,6 +148,24 @@ fn adjusted_by_hand(given: Snapshot, name: Str, total: i32) -> Snapshot? {
   if adjusted != given and keeps_labels { adjusted } else { none }
 }
 
+// Whether an event that the model refuses also ends the run.
+fn needs_fresh_snapshot(given: Snapshot, sent: Sent) -> Bool {
+  if sent.kind is :adjustment {
+    return given.teams.any(team => team.name == sent.home and team.points_adjustment != sent.points)
+  }
+
+  if given.live.first_where(game => game.home == sent.home and game.away == sent.away)
+      is some(live) {
+    rises = [sent.totals.0 - live.score.0, sent.totals.1 - live.score.1]
+    return sent.kind is :full_time or (sent.kind is :goal and rises[0] * rises[1] < 0)
+  }
+
+  scores = given.results
+    .filter(game => game.home == sent.home and game.away == sent.away)
+    .map(game => (Int(game.score.0), Int(game.score.1)))
+  sent.kind is :full_time and not scores.is_empty() and not scores.has(sent.totals)
+}
+
 fn random_opening(edit rng: Rng) -> Snapshot {
   team_count = rng.between(2, 6)
   var opening = all_today(
@@ -204,6 +222,8 @@ test "after any events, the league is that of a snapshot that was edited by hand
       model = edited
       (_, subject) = day.follow(sent.line())
       expect_subject(day.league, subject, sent)
+    } else if needs_fresh_snapshot(model, sent) {
+      expect day.follow(sent.line()) fails Contradiction { .. }
     } else {
       expect day.follow(sent.line()) fails Invalid { .. }
     }
