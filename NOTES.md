@@ -1,7 +1,7 @@
 # Notes
 
 ## Open questions about the spec
-- Should an `adjustment` be able to undo "certain" or "eliminated"? Its ticket doesn't lift rule 11, and rule 9 doesn't let an old label stand over new odds, so such an adjustment is refused, and needs a fresh snapshot and a new run. Late in a season, when most teams are eliminated from some place, that will be many real rulings. To accept them, rule 11 would have to read "until the next adjustment".
+- Should a `goal` that only lowers a total end the run? It's taken for a resent one, as the ticket asks. So a disallowed goal stays in the odds until a later goal or full time contradicts it.
 
 ## Rules that must always hold
 1. Every trial fills each place exactly once.
@@ -16,6 +16,7 @@
 10. No event takes away a goal or changes a finished match.
 11. Once a team's chance of a place or zone is certain or eliminated, it stays so for the rest of the run.
 12. An adjustment changes no match, and no other team's points.
+13. No odds are printed after a line that needs a fresh snapshot.
 
 ## Other rules
 - A live match can end in any way for the bounds, whatever its score and minute.
@@ -35,8 +36,9 @@
 - Team names are matched without regard to case. A snapshot is refused if it has an unknown field, a team in two live matches, or more than four players dismissed from one side.
 - A line of events that has only ASCII whitespace is blank. One that isn't UTF-8 is refused like any other malformed line.
 - A late `clock` still sets the added time. An `added_minutes` of null counts as left out, so the time that was given stays.
+- A malformed line never ends the run, whatever its score says. Nor does a `dismissal` that raises one total and lowers the other.
 - A `goal` or a `full_time` may raise both sides' totals, by any number. A `clock` that changes nothing still gets an update.
-- Rule 11 refuses an adjustment just when it would give any team back a place that it's eliminated from, whether or not that place is in a zone. That includes taking back an earlier adjustment of the same run, if that one settled something.
+- Rule 11 refuses an adjustment, and ends the run, just when it would give any team back a place that it's eliminated from, whether or not that place is in a zone. That includes taking back an earlier adjustment of the same run, if that one settled something.
 - Rule 11 is about a team's own chances. A label under "If home win" and the like supposes the adjustments as they stand, so an accepted adjustment can undo it.
 - The events are opened before the snapshot is read, so if both are wrong the exit code is 2. A folder counts as a file that can't be opened.
 - The snapshot and the events count as both being standard input if they're named `-`, `/dev/stdin` or `/dev/fd/0`, or the snapshot isn't named.

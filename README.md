@@ -31,7 +31,7 @@ With `--json`, teams are in the snapshot's order and `swing` is a fraction. Each
 
 The default 20,000 trials put a percentage within about 0.7 points of the model's true figure, 19 times in 20. A chance after a rare result rests on fewer trials, so it's rougher. One from 100 trials is only within about 10 points, 19 times in 20, and a true 3% can read as "unlikely". More `--trials` make it finer, and can fill a cell that had too few. A team's own chances, and a match's, are shown at any number of trials.
 
-A whole 20-team season takes about a second on four cores. The exit code is 1 for a mistake in the snapshot or a refused event, 2 for a wrong option or an unreadable file, and 3 if output was lost.
+A whole 20-team season takes about a second on four cores. The exit code is 1 for a mistake in the snapshot or a refused event, 2 for a wrong option or an unreadable file, 3 if output was lost, and 4 if an event needs a fresh snapshot.
 
 ## The snapshot
 
@@ -104,9 +104,18 @@ As the first event on the same snapshot, that prints:
 
 The number is the team's total for the season, and replaces the one in the snapshot or an earlier event, so -2 after -3 gives one point back. It must differ from the total that the team has, which is 0 if it was given none. The team needn't be playing today. As in a snapshot, it doesn't count in head-to-head mini tables.
 
-A team's chance that's certain or eliminated stays so for the whole run. So **an adjustment that would undo one is refused, and needs a fresh snapshot** and a new run. That goes for every team and every place, in a zone or not, so it's common late in a season. Here -3 would be refused, with `points_adjustment: would undo Ashford's elimination from place 4, so it needs a fresh snapshot`. A label under "If home win" and the like supposes the adjustments as they stand, and an accepted one can undo it.
+A team's chance that's certain or eliminated stays so for the whole run. So **an adjustment that would undo one is refused, and ends the run.** That goes for every team and every place, in a zone or not, so it's common late in a season. Here -3 would be refused, with `points_adjustment: would undo Ashford's elimination from place 4, so it needs a fresh snapshot`. A label under "If home win" and the like supposes the adjustments as they stand, and an accepted one can undo it.
 
-A line is refused if it's malformed, has a missing or extra field, breaks one of those rules, or would make a snapshot that's refused. It changes nothing, and gets a line on standard error, such as `league-odds: line 2: score: is already 2-1`. The run goes on, and exits with 1 at the end. Blank lines are counted but skipped. If FILE can't be opened, or both it and the snapshot are standard input, the exit code is 2 and no odds are printed.
+A line is refused if it's malformed, has a missing or extra field, breaks one of those rules, or would make a snapshot that's refused. It changes nothing, and gets a line on standard error, such as `league-odds: line 2: score: is already 2-1`. Unless it's one of those below, the run goes on, and exits with 1 at the end. Blank lines are counted but skipped. If FILE can't be opened, or both it and the snapshot are standard input, the exit code is 2 and no odds are printed.
+
+These refusals show that the run no longer matches the real league, so **they end it at once, with exit code 4,** even if the events' pipe is still open:
+
+- an `adjustment` that would undo "certain" or "eliminated";
+- a `goal` that raises one side's total and lowers the other's;
+- a `full_time` that lowers either side's total;
+- a `full_time` that's refused because its match isn't live, when there are results with that home and away team, but none with its score.
+
+The message gives the line's number and the reason, and says that it "needs a fresh snapshot". Nothing more is printed. Start a new run from a snapshot that has the correction.
 
 An update lists each chance of a zone that has moved since it was last listed, or else since the opening odds. Two percentages make a move if they're at least 1 point apart before rounding. So does any change to or from a word, except between "unlikely" and "<0.1%", or "likely" and ">99.9%".
 

@@ -53,7 +53,7 @@ pub fn Event.apply_to(self, edit snapshot: Snapshot) -> Subject uses nothing {
       game.added_minutes = clock.added_minutes else game.added_minutes
     })
     :goal(goal) => goal.sides.value.change_live(edit snapshot, goal.minute, game => {
-      check_rise("score", game.score, goal.score)
+      check_goal(game.score, goal.score)
       game.score = goal.score
     })
     :dismissal(dismissal) => dismissal.sides.value.change_live(
@@ -121,9 +121,9 @@ fn Sides.change_live(
   self,
   edit snapshot: Snapshot,
   minute: u8,
-  change: fn(edit LiveEntry) fails Invalid,
+  change: fn(edit LiveEntry) fails Invalid | Contradiction,
 ) -> Subject {
-  at = @find_live(snapshot)
+  at = @find_live(snapshot) else fail @not_live()
   edit game = snapshot.live[at]
   change(edit game)
   game.minute = max(game.minute, minute)  // An event that arrives late doesn't turn the clock back.
@@ -131,30 +131,57 @@ fn Sides.change_live(
 }
 
 fn Sides.finish_match(self, edit snapshot: Snapshot, score: (u16, u16)) -> Subject {
-  at = @find_live(snapshot)
-  check_no_fall("score", snapshot.live[at].score, score)
+  at = @find_live(snapshot) else {
+    @check_against_results(snapshot.results, score)
+    fail @not_live()
+  }
+
+  if fall(snapshot.live[at].score, score) is some(reason) {
+    fail Contradiction { path: "score", reason }
+  }
+
   game = snapshot.live.remove(at)
   snapshot.results.push(ResultEntry { home: game.home, away: game.away, score })
   :match_at(snapshot.results.size - 1)
 }
 
-fn Sides.find_live(self, snapshot: Snapshot) -> Size {
-  snapshot.live.find_where(game => @are(game.home, game.away))
-    else fail Invalid { path: "", reason: "{@home} v {@away} isn't live" }
+// A full time that's resent has the score of a result, and one that's corrected doesn't.
+fn Sides.check_against_results(self, results: [ResultEntry], score: (u16, u16)) {
+  played = results.filter(game => @are(game.home, game.away))
+  if not played.is_empty() and not played.any(game => game.score == score) {
+    fail Contradiction {
+      path: "score",
+      reason: "{@home} v {@away} isn't live, and has no result of {score.0}-{score.1}",
+    }
+  }
 }
+
+fn Sides.find_live(self, snapshot: Snapshot) -> Size? {
+  snapshot.live.find_where(game => @are(game.home, game.away))
+}
+
+fn Sides.not_live(self) -> Invalid { Invalid { path: "", reason: "{@home} v {@away} isn't live" } }
 
 fn Sides.are(self, home: Str, away: Str) -> Bool {
   name_key(@home) == name_key(home) and name_key(@away) == name_key(away)
 }
 
-fn check_no_fall(path: Str, before: (Int, Int), after: (Int, Int)) {
-  if after.0 < before.0 or after.1 < before.1 {
-    fail Invalid { path, reason: "can't fall from {before.0}-{before.1} to {after.0}-{after.1}" }
-  }
+// It's none unless a side's total would fall, and then it's the reason to refuse that.
+fn fall(before: (Int, Int), after: (Int, Int)) -> Text? {
+  if after.0 >= before.0 and after.1 >= before.1 { return none }
+  "can't fall from {before.0}-{before.1} to {after.0}-{after.1}"
+}
+
+// An old goal that's resent raises neither total. So if one rises and the other falls, a goal that
+// the run has counted no longer stands.
+fn check_goal(before: (Int, Int), after: (Int, Int)) {
+  rises = after.0 > before.0 or after.1 > before.1
+  if rises and fall(before, after) is some(reason) { fail Contradiction { path: "score", reason } }
+  check_rise("score", before, after)
 }
 
 fn check_rise(path: Str, before: (Int, Int), after: (Int, Int)) {
-  check_no_fall(path, before, after)
+  if fall(before, after) is some(reason) { fail Invalid { path, reason } }
   if after == before {
     fail Invalid { path, reason: "is already {before.0}-{before.1}" }
   }

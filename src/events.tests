@@ -33,7 +33,13 @@ fn after(lines: [Text]) -> Snapshot {
 }
 
 fn refusal(text: Text) -> Text {
-  _ = after([text]) catch e { return e.message() }
+  _ = after([text]) catch e {
+    return match e {
+      Invalid(mistake) => mistake.message()
+      Contradiction(found) => found.message()
+    }
+  }
+
   "accepted"
 }
 
@@ -76,9 +82,12 @@ test "added time stays until it's given again, even by a late event" {
 
 test "no total may fall, and a goal or a dismissal has to raise one" {
   expect refusal(line("goal", `"minute": 70, "score": [2, 1]`)) == "score: is already 2-1"
+  expect refusal(line("goal", `"minute": 70, "score": [1, 1]`))
+    == "score: can't fall from 2-1 to 1-1"
   expect refusal(line("goal", `"minute": 70, "score": [1, 5]`))
-    == "score: can't fall from 2-1 to 1-5"
-  expect refusal(line("full_time", `"score": [5, 0]`)) == "score: can't fall from 2-1 to 5-0"
+    == "score: can't fall from 2-1 to 1-5, so it needs a fresh snapshot"
+  expect refusal(line("full_time", `"score": [5, 0]`))
+    == "score: can't fall from 2-1 to 5-0, so it needs a fresh snapshot"
   expect refusal(line("dismissal", `"minute": 70, "dismissed": [1, 1]`))
     == "dismissed: is already 1-1"
   expect refusal(line("dismissal", `"minute": 70, "dismissed": [3, 0]`))
@@ -89,8 +98,21 @@ test "a kick-off needs a fixture today, and the other events a live match" {
   expect refusal(line("kick_off", "")) == "Ash v Birch isn't one of today's fixtures"
   expect refusal(line("kick_off", "", "Fir", "Elm")) == "Fir v Elm isn't one of today's fixtures"
   (home, away) = each(("Birch", "Ash"), ("Elm", "Fir"), ("Ash", "Deal"), ("Oak", "Birch"))
-  (event, fields) = each(("clock", `"minute": 70`), ("full_time", `"score": [9, 9]`))
+  (event, fields) = each(("clock", `"minute": 70`), ("full_time", `"score": [0, 0]`))
   expect refusal(line(event, fields, home, away)) == "{home} v {away} isn't live"
+}
+
+test "a full time for a finished match has to agree with one of those sides' results" {
+  expect refusal(line("full_time", `"score": [9, 9]`, "BIRCH", "Ash"))
+    == "score: BIRCH v Ash isn't live, and has no result of 9-9, so it needs a fresh snapshot"
+
+  var state = opening()
+  state.results.push(ResultEntry { home: "Birch", away: "Ash", score: (1, 0) })
+  state.results.push(ResultEntry { home: "Ash", away: "Birch", score: (2, 2) })
+  resent = line("full_time", each(`"score": [0, 0]`, `"score": [1, 0]`), "Birch", "Ash")
+  expect parse(resent).apply_to(edit state) fails Invalid { .. }
+  corrected = line("full_time", each(`"score": [0, 1]`, `"score": [2, 2]`), "Birch", "Ash")
+  expect parse(corrected).apply_to(edit state) fails Contradiction { .. }
 }
 
 test "an event has just its own fields, with values that a snapshot could have" {

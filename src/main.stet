@@ -95,7 +95,7 @@ fn follow(take input: io.Reader, take day: MatchDay, take listed: Listed, option
     (event, subject) = day.follow(line) catch e {
       exit_code = match e {
         Invalid(mistake) => report_error(1, "line {line_number}: {mistake.message()}")
-        Contradiction(found) => report_error(1, "line {line_number}: {found.message()}")
+        Contradiction(found) => return report_error(4, "line {line_number}: {found.message()}")
       }
 
       continue
