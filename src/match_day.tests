@@ -99,6 +99,15 @@ fn Sent.line(self) -> Text {
   line.finish()
 }
 
+// Whether the event has to start its match. `ended` has the sides whose match this run has ended.
+fn lacks_kick_off(given: Snapshot, sent: Sent, ended: Set<(Text, Text)>) -> Bool {
+  (home, away) = (sent.home, sent.away)
+  sent.kind is :clock | :goal | :dismissal | :full_time
+    and given.fixtures.has(FixtureEntry { home, away, today: true })
+    and not given.live.any(game => game.home == home and game.away == away)
+    and not ended.has((home, away))
+}
+
 // A plain model of a provider who edits the snapshot by hand. It's none if the event is refused.
 fn edited_by_hand(take given: Snapshot, sent: Sent) -> Snapshot? {
   (home, away) = (sent.home, sent.away)
@@ -216,19 +225,57 @@ fn expect_subject(league: League, subject: Subject, sent: Sent) {
 test "after any events, the league is that of a snapshot that was edited by hand" (seed: u32) {
   var rng = random.new(seed)
   var model = random_opening(edit rng)
-  var day = MatchDay.new(model)
+  var day = MatchDay.new(model), ended = Set<(Text, Text)>()
   for sent in random_events(model, edit rng) {
-    if edited_by_hand(model, sent) is some(edited) {
+    // A new run has results and live matches that came from its snapshot.
+    if rng.chance(0.05) {
+      day = MatchDay.new(model)
+      ended.clear()
+    }
+
+    starts = lacks_kick_off(model, sent, ended)
+    ready: Snapshot? = if starts {
+      edited_by_hand(model, Sent { ..sent, kind: :kick_off })
+    } else {
+      model
+    }
+
+    if ready is some(given) and edited_by_hand(given, sent) is some(edited) {
       model = edited
+      if sent.kind is :full_time { ended.add((sent.home, sent.away)) }
       (_, subject) = day.follow(sent.line())
       expect_subject(day.league, subject, sent)
-    } else if needs_fresh_snapshot(model, sent) {
+    } else if not starts and needs_fresh_snapshot(model, sent) {
       expect day.follow(sent.line()) fails Contradiction { .. }
     } else {
       expect day.follow(sent.line()) fails Invalid { .. }
     }
 
     expect day.snapshot == model and day.league == model.to_league()
+  }
+}
+
+fn MatchDay.with_lines(self, lines: [Text]) -> MatchDay? {
+  var day = copy self
+  for line in lines {
+    _ = day.follow(line) catch _ { return none }
+  }
+
+  day
+}
+
+test "a run's first event for a fixture does the same with or without a kick-off" (seed: u32) {
+  var rng = random.new(seed)
+  var day = MatchDay.new(random_opening(edit rng))
+  for sent in random_events(day.snapshot, edit rng) {
+    is_live = day.snapshot.live.any(game => game.home == sent.home and game.away == sent.away)
+    if not is_live and sent.kind is not :kick_off | :adjustment {
+      fresh = MatchDay.new(day.snapshot)
+      kick_off = Sent { ..sent, kind: :kick_off }
+      expect fresh.with_lines([sent.line()]) == fresh.with_lines([kick_off.line(), sent.line()])
+    }
+
+    day = day.with_lines([sent.line()]) else continue
   }
 }
 
