@@ -1,6 +1,8 @@
 # Notes
 
 ## Open questions about the spec
+- Should a result in the snapshot also stop an event from starting a match? The ticket only counts matches that this run ended, and a snapshot doesn't say which results are today's. So if two sides meet twice today and the run is restarted in between, a resent line of the first match starts the second, and a resent full time finishes it.
+- Should a `full_time` end the run when it can't start its match, because a team is still live in another? It's refused as that `kick_off` would be, which isn't one of the ticket's four cases, so the run goes on without that result.
 - Should a `goal` that only lowers a total end the run? It's taken for a resent one, as the ticket asks. So a disallowed goal stays in the odds until a later goal or full time contradicts it.
 
 ## Rules that must always hold
@@ -17,6 +19,7 @@
 11. Once a team's chance of a place or zone is certain or eliminated, it stays so for the rest of the run.
 12. An adjustment changes no match, and no other team's points.
 13. No odds are printed after a line that needs a fresh snapshot.
+14. An event that starts its match leaves exactly the odds that `kick_off` and then that event would.
 
 ## Other rules
 - A live match can end in any way for the bounds, whatever its score and minute.

@@ -41,6 +41,17 @@ pub fn parse(line: [u8]) -> Event uses nothing {
   }
 }
 
+// The sides whose match has to be live for this event.
+pub fn Event.live_sides(self) -> Sides? {
+  match self {
+    :clock(clock) => clock.sides.value
+    :goal(goal) => goal.sides.value
+    :dismissal(dismissal) => dismissal.sides.value
+    :full_time(full_time) => full_time.sides.value
+    :kick_off(_) | :adjustment(_) => none
+  }
+}
+
 // Checks only the event's own rules, and leaves those that need the league to `MatchDay.follow`.
 pub fn Event.apply_to(self, edit snapshot: Snapshot) -> Subject uses nothing {
   claim if succeeds { (old snapshot).has_goals_kept_in(snapshot) }
@@ -110,7 +121,7 @@ fn Adjustment.set_total(self, edit snapshot: Snapshot) -> Subject {
 }
 
 fn Sides.start_match(self, edit snapshot: Snapshot) -> Subject {
-  at = snapshot.fixtures.find_where(game => game.today and @are(game.home, game.away))
+  at = @find_fixture_today(snapshot)
     else fail Invalid { path: "", reason: "{@home} v {@away} isn't one of today's fixtures" }
   game = snapshot.fixtures.remove(at)
   snapshot.live.push(LiveEntry { home: game.home, away: game.away, score: (0, 0), minute: 0 })
@@ -156,13 +167,17 @@ fn Sides.check_against_results(self, results: [ResultEntry], score: (u16, u16)) 
   }
 }
 
-fn Sides.find_live(self, snapshot: Snapshot) -> Size? {
+pub fn Sides.find_fixture_today(self, snapshot: Snapshot) -> Size? {
+  snapshot.fixtures.find_where(game => game.today and @are(game.home, game.away))
+}
+
+pub fn Sides.find_live(self, snapshot: Snapshot) -> Size? {
   snapshot.live.find_where(game => @are(game.home, game.away))
 }
 
 fn Sides.not_live(self) -> Invalid { Invalid { path: "", reason: "{@home} v {@away} isn't live" } }
 
-fn Sides.are(self, home: Str, away: Str) -> Bool {
+pub fn Sides.are(self, home: Str, away: Str) -> Bool {
   name_key(@home) == name_key(home) and name_key(@away) == name_key(away)
 }
 

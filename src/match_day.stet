@@ -1,10 +1,15 @@
 // A snapshot as the day's events have left it, and the league that a fresh run would read from it.
 import ./bounds
-import ./events { Contradiction, Event, Subject }
+import ./events { Contradiction, Event, Sides, Subject }
 import ./league { League }
 import ./snapshot { Snapshot }
 
-pub type MatchDay { pub readonly snapshot: Snapshot, pub readonly league: League }
+pub type MatchDay {
+  pub readonly snapshot: Snapshot,
+  pub readonly league: League,
+  // The results after this many are of matches that this run ended.
+  opening_result_count: Size,
+}
   claim @snapshot.to_league() returns fresh and identical(@league, fresh)
   claim @snapshot.describes(@league)
 
@@ -12,11 +17,11 @@ pub fn MatchDay.new(take snapshot: Snapshot) -> MatchDay uses nothing {
   claim if succeeds { identical(result.snapshot, old snapshot) }
 
   league = snapshot.to_league()
-  MatchDay { snapshot, league }
+  opening_result_count = snapshot.results.size
+  MatchDay { snapshot, league, opening_result_count }
 }
 
-// Applies a line's event, and returns it with its subject. The whole snapshot is read again,
-// since the order of the matches decides which random numbers each gets.
+// Applies a line's event, and returns it with its subject.
 pub fn MatchDay.follow(edit self, line: [u8]) -> (Event, Subject) uses nothing {
   claim if fails { identical(self, old self) }
   claim if succeeds { result.0.may_change(old @snapshot, @snapshot) }
@@ -32,18 +37,43 @@ pub fn MatchDay.follow(edit self, line: [u8]) -> (Event, Subject) uses nothing {
   }
 
   event = events.parse(line)
-  var changed = copy @snapshot
-  subject = event.apply_to(edit changed)
-  next = MatchDay.new(changed)
-  if event is :adjustment(_) {
-    check_labels_stay(@league, next.league)
-  } else {
-    proof snapshot.reads_as_later(@snapshot, next.snapshot, @league, next.league)
-    proof bounds.only_narrow(@league, next.league)
+  (next, subject) = match @lost_kick_off(event) {
+    // The kick-off is checked by itself, or a full time could hide that a team was already playing.
+    some(kick_off) => @after(kick_off).0.after(event)
+    none => @after(event)
   }
 
   self = next
   (event, subject)
+}
+
+// The kick-off that should have come before this event, if there's one.
+fn MatchDay.lost_kick_off(self, event: Event) -> Event? {
+  sides = try event.live_sides()
+  is_due = sides.find_live(@snapshot) is none and sides.find_fixture_today(@snapshot) is not none
+
+  // Once these sides have finished a match, the event may be one of its lines, resent.
+  if is_due and not @has_ended(sides) { :kick_off(sides) } else { none }
+}
+
+fn MatchDay.has_ended(self, sides: Sides) -> Bool {
+  @snapshot.results[@opening_result_count..].any(game => sides.are(game.home, game.away))
+}
+
+// The whole snapshot is read again, since the order of the matches decides which random numbers
+// each gets.
+fn MatchDay.after(self, event: Event) -> (MatchDay, Subject) {
+  var changed = copy @snapshot
+  subject = event.apply_to(edit changed)
+  league = changed.to_league()
+  if event is :adjustment(_) {
+    check_labels_stay(@league, league)
+  } else {
+    proof snapshot.reads_as_later(@snapshot, changed, @league, league)
+    proof bounds.only_narrow(@league, league)
+  }
+
+  (MatchDay { ..self, snapshot: changed, league }, subject)
 }
 
 // What's certain or eliminated has to stay so for the rest of the run. The bounds allow for any

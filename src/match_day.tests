@@ -40,6 +40,19 @@ test "an event that would make a refused snapshot changes nothing" {
   expect day == before
 }
 
+test "no event starts a match for a team that's already playing" {
+  var day = MatchDay.new(all_today(3, [(0, 1), (2, 0)]))
+  _ = day.follow(`{"event": "clock", "home": "A", "away": "B", "minute": 9}`)
+  before = copy day
+  line = each(
+    `{"event": "clock", "home": "C", "away": "A", "minute": 9}`,
+    `{"event": "full_time", "home": "C", "away": "A", "score": [1, 0]}`,
+  )
+
+  expect day.follow(line) fails Invalid { reason: "A is already playing", .. }
+  expect day == before
+}
+
 fn adjustment(team: Str, total: Int) -> Text {
   json.object()
     .put("event", "adjustment")
