@@ -12,6 +12,7 @@ pub type MatchDay {
 }
   claim @snapshot.to_league() returns fresh and identical(@league, fresh)
   claim @snapshot.describes(@league)
+  claim @opening_result_count <= @snapshot.results.size
 
 pub fn MatchDay.new(take snapshot: Snapshot) -> MatchDay uses nothing {
   claim if succeeds { identical(result.snapshot, old snapshot) }
@@ -36,6 +37,17 @@ pub fn MatchDay.follow(edit self, line: [u8]) -> (Event, Subject) uses nothing {
     if bounds.never_widen(earlier, old @league) { bounds.never_widen(earlier, @league) }
   }
 
+  // An event that starts its match leaves just what a kick-off and then that event would.
+  claim if succeeds {
+    if result.0.live_sides() is some(sides) and sides.find_live(old @snapshot) is none {
+      (old self).after(:kick_off(sides)) returns started
+        and sides.find_live(started.0.snapshot) is not none
+        and started.0.becomes(result.0, self)
+    } else {
+      (old self).becomes(result.0, self)
+    }
+  }
+
   event = events.parse(line)
   (next, subject) = match @lost_kick_off(event) {
     // The kick-off is checked by itself, or a full time could hide that a team was already playing.
@@ -45,6 +57,10 @@ pub fn MatchDay.follow(edit self, line: [u8]) -> (Event, Subject) uses nothing {
 
   self = next
   (event, subject)
+}
+
+spec fn MatchDay.becomes(self, event: Event, later: MatchDay) -> Bool {
+  @after(event) returns next and identical(next.0, later)
 }
 
 // The kick-off that should have come before this event, if there's one.
