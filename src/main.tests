@@ -1193,3 +1193,52 @@ test "a refused line starts no match, and a resent one doesn't play a second" wi
     expect updates(double_header, events) == CommandResult { exit_code: 1, stdout, stderr }
   })
 }
+
+test "a late clock may set or raise the added time, but not lower it" with scenarios {
+  with_tool(() => {
+    events = """
+      \{"event": "clock", "home": "Ashford", "away": "Dunmere", "minute": 92}
+      \{"event": "clock", "home": "Ashford", "away": "Dunmere", "minute": 90, "added_minutes": 4}
+      \{"event": "clock", "home": "Ashford", "away": "Dunmere", "minute": 94, "added_minutes": 12}
+      \{"event": "clock", "home": "Ashford", "away": "Dunmere", "minute": 90, "added_minutes": 4}
+      \{"event": "clock", "home": "Ashford", "away": "Dunmere", "minute": 93, "added_minutes": 15}
+      \{"event": "clock", "home": "Ashford", "away": "Dunmere", "minute": 94, "added_minutes": 6}
+      """
+    stdout = """
+
+      Clock: Ashford 1-1 Dunmere, 92'
+        Ashford, Title: 52.2% -> 24.1%
+        Brookley, Title: 47.8% -> 75.9%
+        Carwick, Relegation: 47.8% -> 75.9%
+        Dunmere, Relegation: 52.2% -> 24.1%
+
+      Clock: Ashford 1-1 Dunmere, 92'
+        Ashford, Title: 24.1% -> 22.5%
+        Brookley, Title: 75.9% -> 77.5%
+        Carwick, Relegation: 75.9% -> 77.5%
+        Dunmere, Relegation: 24.1% -> 22.5%
+
+      Clock: Ashford 1-1 Dunmere, 94'
+        Ashford, Title: 22.5% -> 31.9%
+        Brookley, Title: 77.5% -> 68.1%
+        Carwick, Relegation: 77.5% -> 68.1%
+        Dunmere, Relegation: 22.5% -> 31.9%
+
+      Clock: Ashford 1-1 Dunmere, 94'
+
+      Clock: Ashford 1-1 Dunmere, 94'
+        Ashford, Title: 31.9% -> 36.5%
+        Brookley, Title: 68.1% -> 63.5%
+        Carwick, Relegation: 68.1% -> 63.5%
+        Dunmere, Relegation: 31.9% -> 36.5%
+
+      Clock: Ashford 1-1 Dunmere, 94'
+        Ashford, Title: 36.5% -> 22.5%
+        Brookley, Title: 63.5% -> 77.5%
+        Carwick, Relegation: 63.5% -> 77.5%
+        Dunmere, Relegation: 36.5% -> 22.5%
+
+      """
+    expect updates(last_day, events) == CommandResult { stdout }
+  })
+}
