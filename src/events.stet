@@ -56,6 +56,7 @@ pub fn Event.live_sides(self) -> Sides? {
 pub fn Event.apply_to(self, edit snapshot: Snapshot) -> Subject uses nothing {
   claim if succeeds { (old snapshot).has_goals_kept_in(snapshot) }
   claim if succeeds { @may_change(old snapshot, snapshot) }
+  claim if succeeds { @keeps_added_time(old snapshot, snapshot) }
   claim if fails Invalid { .. } { @is_safe_to_skip(old snapshot) }
 
   match self {
@@ -87,6 +88,27 @@ pub spec fn Event.may_change(self, before: Snapshot, after: Snapshot) -> Bool {
     adjusted = Team { ..team, points_adjustment: adjustment.points_adjustment }
     name_key(team.name) == name_key(adjustment.team)
       and identical(after.teams[..], before.teams.with_item_at(id, adjusted))
+  }
+}
+
+// A match keeps the added time that it was given, until its own full time or a clock of its own
+// that isn't late.
+spec fn Event.keeps_added_time(self, before: Snapshot, after: Snapshot) -> Bool {
+  every game in before.live {
+    may_shorten = match self {
+      :clock(clock) => clock.sides.value.are(game.home, game.away) and clock.minute >= game.minute
+      :full_time(full_time) => full_time.sides.value.are(game.home, game.away)
+      else => false
+    }
+
+    if game.added_minutes is some(given) and not may_shorten {
+      any now in after.live {
+        now.home == game.home
+          and now.away == game.away
+          and now.added_minutes is some(kept)
+          and kept >= given
+      }
+    }
   }
 }
 

@@ -148,8 +148,12 @@ fn edited_by_hand(take given: Snapshot, sent: Sent) -> Snapshot? {
   if sent.kind is :goal | :dismissal and rises.sum() == 0 { return none }
   if sent.kind is :dismissal and max(sent.totals.0, sent.totals.1) > 4 { return none }
 
+  if sent.kind is :clock and sent.added is some(added) {
+    lowers = game.added_minutes is some(announced) and added < announced
+    if not (lowers and sent.minute < game.minute) { game.added_minutes = added }
+  }
+
   if sent.minute > game.minute { game.minute = sent.minute }
-  if sent.kind is :clock and sent.added is not none { game.added_minutes = sent.added }
   if sent.kind is :goal | :full_time { game.score = (u16(sent.totals.0), u16(sent.totals.1)) }
   if sent.kind is :dismissal { game.dismissed = (sent.totals.0, sent.totals.1) }
   given.live[at] = game
