@@ -20,6 +20,7 @@
 12. An adjustment changes no match, and no other team's points.
 13. No odds are printed after a line that needs a fresh snapshot.
 14. An event that starts its match leaves exactly the odds that `kick_off` and then that event would.
+15. A late `clock` never lowers added time that the snapshot or an event gave.
 
 ## Other rules
 - A live match can end in any way for the bounds, whatever its score and minute.
@@ -38,7 +39,7 @@
 - `matches_per_team` is required even when every team has its own `matches`. A `matches` of null counts as left out.
 - Team names are matched without regard to case. A snapshot is refused if it has an unknown field, a team in two live matches, or more than four players dismissed from one side.
 - A line of events that has only ASCII whitespace is blank. One that isn't UTF-8 is refused like any other malformed line.
-- A late `clock` still sets the added time. An `added_minutes` of null counts as left out, so the time that was given stays.
+- A `clock` is late even if it was a goal or a dismissal that moved its match's minute on. The usual 5 added minutes don't count as given, so a late `clock` may set fewer. An `added_minutes` of null counts as left out, so the time that was given stays.
 - A malformed line never ends the run, whatever its score says. Nor does a `dismissal` that raises one total and lowers the other.
 - A `goal` or a `full_time` may raise both sides' totals, by any number. A `clock` that changes nothing still gets an update.
 - Rule 11 refuses an adjustment, and ends the run, just when it would give any team back a place that it's eliminated from, whether or not that place is in a zone. That includes taking back an earlier adjustment of the same run, if that one settled something.

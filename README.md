@@ -90,7 +90,7 @@ Each line is a JSON object with `event`, and all but an `adjustment` have `home`
 | `full_time` | `score` | The match goes to the end of `results` with that score. |
 | `adjustment` | `team`, `points_adjustment` | Sets that team's `points_adjustment`. |
 
-All but `kick_off` and `adjustment` need the match to be live, and none moves another match's clock. An event with an earlier minute than its match's still counts, but leaves the minute alone. `score` and `dismissed` are the match's totals. A `goal` or a `dismissal` must raise at least one side's, and neither may ever fall. So **a disallowed goal needs a fresh snapshot,** and a new run.
+All but `kick_off` and `adjustment` need the match to be live, and none moves another match's clock. An event with an earlier minute than its match's still counts, but leaves the minute alone. Such a late `clock` may raise the added time, or set it when none was given, but never lowers time that the snapshot or an event gave. `score` and `dismissed` are the match's totals. A `goal` or a `dismissal` must raise at least one side's, and neither may ever fall. So **a disallowed goal needs a fresh snapshot,** and a new run.
 
 A lost `kick_off` is made up for. A `clock`, `goal`, `dismissal` or `full_time` for a match that isn't live, but is a fixture today, first starts it just as `kick_off` would. The line gets one update, with its own heading, and if it's refused, the match isn't started. But once this run has ended a match with that home and away team, only `kick_off` starts another, so that a resent line can't play a second match. A new run doesn't know which matches an earlier one ended.
 

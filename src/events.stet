@@ -62,7 +62,7 @@ pub fn Event.apply_to(self, edit snapshot: Snapshot) -> Subject uses nothing {
   match self {
     :kick_off(sides) => sides.start_match(edit snapshot)
     :clock(clock) => clock.sides.value.change_live(edit snapshot, clock.minute, game => {
-      game.added_minutes = clock.added_minutes else game.added_minutes
+      game.added_minutes = clock.added_time_for(game)
     })
     :goal(goal) => goal.sides.value.change_live(edit snapshot, goal.minute, game => {
       check_goal(game.score, goal.score)
@@ -129,6 +129,12 @@ spec fn Event.is_safe_to_skip(self, snapshot: Snapshot) -> Bool {
     }
     else => true
   }
+}
+
+// A clock that's late may be from before more time was added.
+fn ClockReading.added_time_for(self, game: LiveEntry) -> u8? {
+  sent = @added_minutes else return game.added_minutes
+  if @minute < game.minute and game.added_minutes is some(given) { max(sent, given) } else { sent }
 }
 
 fn Adjustment.set_total(self, edit snapshot: Snapshot) -> Subject {

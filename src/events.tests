@@ -67,11 +67,13 @@ test "a goal or a dismissal sets its totals, and a late one leaves the minute al
   expect after([line("dismissal", "\"minute\": {sent}, \"dismissed\": [1, 4]")]) == sent_off
 }
 
-test "added time stays until it's given again, even by a late event" {
+test "added time stays until it's given again, and a late clock can only raise it" {
   (fields, minute, added) = each(
     (`"minute": 92`, u8(92), u8(8)),
     (`"minute": 92, "added_minutes": null`, 92, 8),
-    (`"minute": 89, "added_minutes": 0`, 90, 0),
+    (`"minute": 90, "added_minutes": 0`, 90, 0),
+    (`"minute": 89, "added_minutes": 0`, 90, 8),
+    (`"minute": 89, "added_minutes": 9`, 90, 9),
   )
 
   var expected = opening()
