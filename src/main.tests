@@ -1242,3 +1242,20 @@ test "a late clock may set or raise the added time, but not lower it" with scena
     expect updates(last_day, events) == CommandResult { stdout }
   })
 }
+
+const events_twice = "league-odds: --events can only be given once"
+
+test "a second --events is refused" with scenarios {
+  with_tool(() => {
+    write_file(
+      "first.jsonl",
+      `{"event": "goal", "home": "Ashford", "away": "Dunmere", "minute": 78, "score": [2, 1]}`,
+    )
+    write_file(
+      "second.jsonl",
+      `{"event": "full_time", "home": "Brookley", "away": "Carwick", "score": [1, 0]}`,
+    )
+    expect run_command("--events first.jsonl --events second.jsonl league.json")
+      == CommandResult { exit_code: 2, stderr: "{events_twice}\n" }
+  })
+}
