@@ -1,4 +1,5 @@
 // These tests run the real main on a simulated machine.
+import random
 import server/scenarios { CommandResult, run_command, start_command, write_file }
 
 const last_day: [u8] = embed "../examples/last-day.json"
@@ -1257,5 +1258,25 @@ test "a second --events is refused" with scenarios {
     )
     expect run_command("--events first.jsonl --events second.jsonl league.json")
       == CommandResult { exit_code: 2, stderr: "{events_twice}\n" }
+  })
+}
+
+test "whatever the options, each file of events is followed or the command is refused" (seed: u32)
+    with scenarios {
+  var rng = random.new(seed)
+  choices = [
+    "--events a", "--events=a", "--events b", "--events -", "--trials 5", "--seed 2", "--json",
+  ]
+  given = List.filled_by(rng.between(1, 5), _ => choices[rng.below(choices.size)])
+  event_files = given.count(option => option.starts_with("--events"))
+  with_tool(() => {
+    write_file("league.json", not_started)
+    for name in ["a", "b"] { write_file(name, kick_off) }
+    ran = run_command("--trials 3 --json league.json {given.join(" ")}", input: kick_off)
+    if event_files > 1 {
+      expect ran == CommandResult { exit_code: 2, stderr: "{events_twice}\n" }
+    } else {
+      expect ran.exit_code == 0 and ran.stdout.lines().size == 1 + event_files
+    }
   })
 }
