@@ -44,6 +44,7 @@
 - A `goal` or a `full_time` may raise both sides' totals, by any number. A `clock` that changes nothing still gets an update.
 - Rule 11 refuses an adjustment, and ends the run, just when it would give any team back a place that it's eliminated from, whether or not that place is in a zone. That includes taking back an earlier adjustment of the same run, if that one settled something.
 - Rule 11 is about a team's own chances. A label under "If home win" and the like supposes the adjustments as they stand, so an accepted adjustment can undo it.
+- A second `--events` is refused even if it names the same file. Any other option may be repeated, and its last value counts.
 - The events are opened before the snapshot is read, so if both are wrong the exit code is 2. A folder counts as a file that can't be opened.
 - The snapshot and the events count as both being standard input if they're named `-`, `/dev/stdin` or `/dev/fd/0`, or the snapshot isn't named.
 - If reading the events fails partway, the run stops there with 2. If an update can't be written, it stops with 3.

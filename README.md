@@ -108,7 +108,7 @@ The number is the team's total for the season, and replaces the one in the snaps
 
 A team's chance that's certain or eliminated stays so for the whole run. So **an adjustment that would undo one is refused, and ends the run.** That goes for every team and every place, in a zone or not, so it's common late in a season. Here -3 would be refused, with `points_adjustment: would undo Ashford's elimination from place 4, so it needs a fresh snapshot`. A label under "If home win" and the like supposes the adjustments as they stand, and an accepted one can undo it.
 
-A line is refused if it's malformed, has a missing or extra field, breaks one of those rules, or would make a snapshot that's refused. It changes nothing, and gets a line on standard error, such as `league-odds: line 2: score: is already 2-1`. Unless it's one of those below, the run goes on, and exits with 1 at the end. Blank lines are counted but skipped. If FILE can't be opened, or both it and the snapshot are standard input, the exit code is 2 and no odds are printed.
+A line is refused if it's malformed, has a missing or extra field, breaks one of those rules, or would make a snapshot that's refused. It changes nothing, and gets a line on standard error, such as `league-odds: line 2: score: is already 2-1`. Unless it's one of those below, the run goes on, and exits with 1 at the end. Blank lines are counted but skipped. If `--events` is given more than once, or FILE can't be opened, or both it and the snapshot are standard input, the exit code is 2 and no odds are printed.
 
 These refusals show that the run no longer matches the real league, so **they end it at once, with exit code 4,** even if the events' pipe is still open:
 

@@ -55,6 +55,14 @@ fn is_stdin(file: cli.FileOrDash?) -> Bool {
   named.path() is none or named.text() is "/dev/stdin" | "/dev/fd/0"
 }
 
+// `cli.read` keeps only an option's last value. Its `reject_repeats` would also refuse a second
+// --seed, and a List would have the help say that --events can be repeated.
+fn repeats_events() -> Bool {
+  args = Env.args()
+  options_end = args.find_where(arg => arg == "--") else args.size
+  args[..options_end].count(arg => arg == "--events" or arg.starts_with("--events=")) > 1
+}
+
 fn open_events(file: cli.FileOrDash) -> io.Reader {
   // A folder would open, and only fail when it's read, after the odds were printed.
   if file.path() is some(path) and io.stat(path)?.kind == :folder {
@@ -126,6 +134,7 @@ fn run(options: Options) -> u8 {
 
 fn main() -> u8 {
   options = cli.read<Options>("league-odds") catch e { return cli.report(e) }
+  if repeats_events() { return report_error(2, "--events can only be given once") }
   if options.events is not none and is_stdin(options.events) and is_stdin(options.file) {
     return report_error(2, "the snapshot and the events can't both be standard input")
   }

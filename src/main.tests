@@ -1261,6 +1261,13 @@ test "a second --events is refused" with scenarios {
   })
 }
 
+test "a file that's named --events isn't a second option" with scenarios {
+  with_tool(() => {
+    write_file("--events", not_started)
+    expect run_command("--trials 1 --events - -- --events", input: kick_off).exit_code == 0
+  })
+}
+
 test "whatever the options, each file of events is followed or the command is refused" (seed: u32)
     with scenarios {
   var rng = random.new(seed)
