@@ -1287,3 +1287,13 @@ test "whatever the options, each file of events is followed or the command is re
     }
   })
 }
+
+test "a zone's name can't be blank or repeat another's" with scenarios {
+  with_tool(() => {
+    league = last_day.utf8_lossy().replace("Title", "Play-off")
+    expect run_command("", input: league.replace("Relegation", "play-off"))
+      == refused("zones[1].name: play-off is listed twice")
+    expect run_command("", input: league.replace("Play-off", each("", " ")))
+      == refused("zones[0].name: can't be blank")
+  })
+}
