@@ -95,12 +95,21 @@ pub spec fn Snapshot.describes(self, league: League) -> Bool {
     and @is_read_as(roster, league.matches)
 }
 
+spec fn can_be_told_apart(names: [Text]) -> Bool {
+  every at, name in names {
+    key = unicode.name_key(name)
+    not key.is_empty() and every earlier in 0..at { unicode.name_key(names[earlier]) != key }
+  }
+}
+
 pub fn Snapshot.to_league(self) -> League uses nothing {
   claim if succeeds {
     identical(result.teams, @teams) and @is_filled_by(result.matches)
   }
 
   claim if succeeds { @describes(result) }
+  claim if succeeds { can_be_told_apart(result.teams.map(team => team.name)) }
+  claim if succeeds { can_be_told_apart(result.zones.map(zone => zone.name)) }
 
   if @teams.size < 2 {
     fail Invalid { path: "teams", reason: "needs at least two teams" }

@@ -65,6 +65,16 @@ test "teams have to be named once, and play someone else" {
   expect parse("\{\"teams\": [{too_few}], {rest}}") fails Invalid { path: "teams", .. }
 }
 
+test "names are refused for zones just as they are for teams" (seed: u32) {
+  var rng = random.new(seed)
+  choices = ["", " ", `\u00a0`, "Up", " UP ", "U p", "Cafe", `Caf\u00e9`, `CAFE\u0301`, "Down"]
+  names = List.filled_by(rng.between(2, 4), _ => choices[rng.below(choices.size)])
+  teams = names.map(name => "\{\"name\": \"{name}\", \"scoring_rate\": 1, \"matches\": 0},")
+  zones = names.map(name => "\{\"name\": \"{name}\", \"places\": [1, 1]}")
+  expect refusal(`{"name": "Down", "places": [2, 3]}`, zones.join(", "))
+    == refusal(`"teams": [`, "\"teams\": [{teams.join("")}").replace("teams[", "zones[")
+}
+
 test "a team can't be in two live matches" {
   second = `"live": [{"home": "Ash", "away": "Birch", "score": [0, 0], "minute": 1},`
   expect refusal(`"live": [`, second) == "live[1]: Ash is already playing"
