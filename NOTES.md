@@ -21,6 +21,7 @@
 13. No odds are printed after a line that needs a fresh snapshot.
 14. An event that starts its match leaves exactly the odds that `kick_off` and then that event would.
 15. A late `clock` never lowers added time that the snapshot or an event gave.
+16. No team or zone has a blank name, and no two teams or two zones share one.
 
 ## Other rules
 - A live match can end in any way for the bounds, whatever its score and minute.

@@ -41,7 +41,7 @@ It's a JSON object, like [examples/last-day.json](examples/last-day.json). The f
 |-|-|
 | `teams` | Each has a `name`, and a `scoring_rate` in goals per match. It may have a `conceding_factor`, which multiplies its opponents' rates, a `points_adjustment`, and its own number of `matches`, from 0 up, which takes the place of `matches_per_team`. |
 | `tiebreakers` | In order, any of `goal_difference`, `goals_for`, `away_goals`, `wins`, `away_wins`, `head_to_head_points`, `head_to_head_goal_difference`, `head_to_head_goals_for` and `head_to_head_away_goals`. |
-| `zones` | Each has a `name`, and its first and last `places`, such as `[18, 20]`. |
+| `zones` | Each has a `name`, and its first and last `places`, such as `[18, 20]`. As with teams, a name can't be blank, and no two may be the same, ignoring case and spaces at either end. |
 | `matches_per_team` | How many matches a team has in the season. |
 | `results` | Each has `home`, `away` and a `score`, such as `[2, 1]`. |
 | `live` | The same, and the `minute`, which should stay at 45 until the second half. It may have `dismissed`, such as `[0, 1]`, and the `added_minutes` announced for the second half. |

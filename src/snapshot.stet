@@ -155,16 +155,25 @@ proof fn counts_each_match_once(league: League, team: Int) {
 type Roster { ids: Map<Text, TeamId> }
 
 fn Roster.of(teams: [Team]) -> Roster {
-  var ids = Map<Text, TeamId>()
-  for id, team in teams {
-    path = "teams[{id}].name"
-    key = unicode.name_key(team.name)
+  Roster { ids: index_names("teams", teams.map(team => team.name)) }
+}
+
+// Gives each name's position by its key, and refuses one that's blank or repeated.
+fn index_names(list_path: Str, names: [Text]) -> Map<Text, Size> {
+  claim if succeeds { can_be_told_apart(names) }
+
+  var positions = Map<Text, Size>()
+  for at, name in names {
+    invariant every earlier in 0..at { positions.get(unicode.name_key(names[earlier])) == earlier }
+
+    path = "{list_path}[{at}].name"
+    key = unicode.name_key(name)
     if key.is_empty() { fail Invalid { path, reason: "can't be blank" } }
-    if ids.has(key) { fail Invalid { path, reason: "{team.name} is listed twice" } }
-    ids[key] = id
+    if positions.has(key) { fail Invalid { path, reason: "{name} is listed twice" } }
+    positions[key] = at
   }
 
-  Roster { ids }
+  positions
 }
 
 fn Roster.id(self, path: Str, name: Str) -> TeamId {
@@ -277,6 +286,7 @@ fn check_tiebreakers(tiebreakers: [Tiebreaker]) {
 }
 
 fn read_zones(entries: [ZoneEntry], team_count: Size) -> List<Zone> {
+  _ = index_names("zones", entries.map(entry => entry.name))
   var zones = List<Zone>()
   for at, entry in entries {
     (first, last) = entry.places
