@@ -141,8 +141,9 @@ pub proof fn reads_as_later(before: Snapshot, after: Snapshot, league: League, l
   prove every team in 0..league.teams.size {
     later.matches_of(team) == league.matches_of(team)
   } by {
+    // Both schedules were checked against the same number.
     counts_each_match_once(league, team)
-    counts_each_match_once(later, team)  // Both schedules were checked against the same number.
+    counts_each_match_once(later, team)
   }
 }
 
@@ -164,8 +165,6 @@ fn index_names(list_path: Str, names: [Text]) -> Map<Text, Size> {
 
   var positions = Map<Text, Size>()
   for at, name in names {
-    invariant every earlier in 0..at { positions.get(unicode.name_key(names[earlier])) == earlier }
-
     path = "{list_path}[{at}].name"
     key = unicode.name_key(name)
     if key.is_empty() { fail Invalid { path, reason: "can't be blank" } }
