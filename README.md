@@ -31,7 +31,7 @@ With `--json`, teams are in the snapshot's order and `swing` is a fraction. Each
 
 The default 20,000 trials put a percentage within about 0.7 points of the model's true figure, 19 times in 20. A chance after a rare result rests on fewer trials, so it's rougher. One from 100 trials is only within about 10 points, 19 times in 20, and a true 3% can read as "unlikely". More `--trials` make it finer, and can fill a cell that had too few. A team's own chances, and a match's, are shown at any number of trials.
 
-A whole 20-team season takes about a second on four cores. The exit code is 1 for a mistake in the snapshot or a refused event, 2 for a wrong option or an unreadable file, 3 if output was lost, and 4 if an event needs a fresh snapshot.
+A whole 20-team season takes about a second on four cores. The exit code is 1 for a mistake in the snapshot or a refused event, 2 for a wrong option or an unreadable file, 3 if output was lost, and 4 if an event needs a fresh snapshot. If the output is a pipe that has closed, as after `| head`, the run ends by SIGPIPE instead of with 3, unless that signal is ignored. A shell shows that as 141.
 
 ## The snapshot
 
@@ -90,7 +90,7 @@ Each line is a JSON object with `event`, and all but an `adjustment` have `home`
 | `full_time` | `score` | The match goes to the end of `results` with that score. |
 | `adjustment` | `team`, `points_adjustment` | Sets that team's `points_adjustment`. |
 
-All but `kick_off` and `adjustment` need the match to be live, and none moves another match's clock. An event with an earlier minute than its match's still counts, but leaves the minute alone. Such a late `clock` may raise the added time, or set it when none was given, but never lowers time that the snapshot or an event gave. `score` and `dismissed` are the match's totals. A `goal` or a `dismissal` must raise at least one side's, and neither may ever fall. So **a disallowed goal needs a fresh snapshot,** and a new run.
+All but `kick_off` and `adjustment` need a match that's live, or that they can start as below, and none moves another match's clock. An event with an earlier minute than its match's still counts, but leaves the minute alone. Such a late `clock` may raise the added time, or set it when none was given, but never lowers time that the snapshot or an event gave. `score` and `dismissed` are the match's totals. A `goal` or a `dismissal` must raise at least one side's, and neither may ever fall. So **a disallowed goal needs a fresh snapshot,** and a new run.
 
 A lost `kick_off` is made up for. A `clock`, `goal`, `dismissal` or `full_time` for a match that isn't live, but is a fixture today, first starts it just as `kick_off` would. The line gets one update, with its own heading, and if it's refused, the match isn't started. But once this run has ended a match with that home and away team, only `kick_off` starts another, so that a resent line can't play a second match. A new run doesn't know which matches an earlier one ended.
 
@@ -123,6 +123,13 @@ An update lists each chance of a zone that has moved since it was last listed, o
 
 With `--json`, each update is one line, `{"line":3,"moves":[{"team":…,"zone":…,"before":…,"after":…}],"odds":…}`, where `odds` is all that `--json` gives for that moment. The opening odds are line 0, with no moves.
 
+There are some limits:
+
+- A minute that's too high sticks, since its correction is taken for a late event.
+- An old adjustment that's resent counts again, if the team's total has changed since.
+- Sampling noise can be listed as a move, even when no true chance has changed. More `--trials` make that rarer.
+- A `goal` that only lowers a total is taken for a resent one. So a disallowed goal stays in the odds until a later line ends the run, or you start a new one.
+
 Each update takes as long as a fresh run. A file is only read as far as it went when the run began, so to follow one that's still being written, use `tail -n +1 -f day.jsonl | out/league-odds --events - league.json`.
 
 ## What's proved
@@ -139,21 +146,26 @@ Each update takes as long as a fresh run. A file is only read as far as it went 
 - No event takes away a goal, or changes a finished match or the league's rules.
 - Only an adjustment changes a team. It sets the named team's `points_adjustment`, and changes no match and no other team.
 - Once a team's own chance of a place or a zone is certain or eliminated, it stays so for the rest of the run. Every adjustment is checked for that, and the check refuses only one that would give some team back a place that it's eliminated from.
+- Once a line is found to need a fresh snapshot, no more odds are printed and no more lines are read.
+- When a `goal` or a `full_time` is refused for its score, or because its match isn't live, the run only goes on if that loses no goal or full time of a live match. If those sides have results, such a full time also has the score of one of them.
+- An event that starts its match leaves the same teams, matches and rules that `kick_off` and then that event would. Which events start a match is only tested.
+- Once a live match has been given added time, nothing lowers it but a `clock` for that match that isn't late.
+- Odds are printed only if no team or zone has a blank name, and no two teams or two zones share one. That's checked on every run.
 
-Certain and eliminated suppose the adjustments as they stand. They don't allow for a later ruling, or for one that was refused, so a label can stay in the run after it has stopped being true of the real league.
+Certain and eliminated suppose the adjustments as they stand. They don't allow for a later ruling, and one that would undo them ends the run.
 
 The proofs start from the teams, matches and events that were read, and stop at each chance and its word. They're about runs that finish, and don't rule out a crash. The compiler also checks that parsing the snapshot, applying an event, playing the trials and laying out the odds can't use the clock, a file or unseeded random numbers.
 
 ## What's only tested
 
-- Reading the snapshot, and refusing any mistake in it but a wrong number of matches. What each refusal says. Passing `--trials` and `--seed` on to the trials.
+- Reading the snapshot, and refusing any mistake in it but a wrong number of matches or a blank or repeated name. What each refusal says, and its exit code. Refusing a second `--events`. Passing `--trials` and `--seed` on to the trials.
 - Putting each chance in the right cell of the tables or the JSON, which is checked cell by cell on generated leagues, and turning its counts into a percentage or a `probability`.
 - The tiebreakers and mini tables, against a slow model, with up to 20 teams.
 - That trials have the right odds. Each factor in a scoring rate is checked, and single matches and a small season are compared with exactly computed chances.
 - That the bounds are as tight as comparing two teams at a time allows, on every ending of small leagues.
 - That a chance under "If home win" and the like does read certain or eliminated when that result would settle it on points.
 - Which matches count as today's. Which of them matter most, for which zone and by what swing, against a slow model, and against the known swing of a season's last match.
-- Reading an event, which lines are accepted, and just what each one changes, against a plain model of editing the snapshot by hand.
+- Reading an event, which lines are accepted, which start a match, just which end the run, and what each one changes, against a plain model of editing the snapshot by hand. Finding an event's match by its teams' names, which the proofs above rely on.
 - That each update has the odds of a fresh run with the same trials and seed, and is written before the next line is read. A 20-team day and a run of adjustments go through real pipes, and each update is compared with a fresh run.
 - Which chances an update lists as moves, and its heading.
 - That a seed repeats its odds, on one core or several.
