@@ -128,6 +128,8 @@ There are some limits:
 - A minute that's too high sticks, since its correction is taken for a late event.
 - An old adjustment that's resent counts again, if the team's total has changed since.
 - Sampling noise can be listed as a move, even when no true chance has changed. More `--trials` make that rarer.
+- A result in the snapshot doesn't stop an event from starting those sides' next match today. So if they meet twice today and the run is restarted in between, a resent line of the first match starts the second, and a resent full time finishes it.
+- A `full_time` that can't start its match, because a team is still playing, is refused, and the run goes on without that result.
 - A `goal` that only lowers a total is taken for a resent one. So a disallowed goal stays in the odds until a later line ends the run, or you start a new one.
 
 Each update takes as long as a fresh run. A file is only read as far as it went when the run began, so to follow one that's still being written, use `tail -n +1 -f day.jsonl | out/league-odds --events - league.json`.
