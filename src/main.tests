@@ -1,11 +1,30 @@
 // These tests run the real main on a simulated machine.
+import json
 import random
 import server/scenarios { CommandResult, run_command, start_command, write_file }
+import ./snapshot { FixtureEntry, LiveEntry }
+import ./end_to_end/leagues {
+  double_header, early_season, edited, kick_off, last_day, last_day_events, not_started, one_match,
+  two_down, uneven_season, with_unprintable_birch,
+}
 
-const last_day: [u8] = embed "../examples/last-day.json"
-
-fn with_tool(scene: fn()) {
+pub fn with_tool(scene: fn()) {
   scenarios.run(main, autostart: false, files: [("league.json", last_day.utf8_lossy())], scene)
+}
+
+// Follows the events, and returns the result without its opening report, which has to be the one
+// that a run without events prints.
+pub fn updates(league: [u8], events: [u8], options: Str = "") -> CommandResult {
+  write_file("league.json", league)
+  write_file("day.jsonl", events)
+  opening = run_command("league.json {options}").stdout
+  followed = run_command("--events day.jsonl league.json {options}")
+  expect followed.stdout.starts_with(opening)
+  CommandResult { ..followed, stdout: followed.stdout.trim_prefix(opening) }
+}
+
+pub fn refused(message: Str) -> CommandResult {
+  CommandResult { exit_code: 1, stderr: "league-odds: {message}\n" }
 }
 
 test "the table counts live scores, and comes from a file or standard input" with scenarios {
@@ -52,47 +71,6 @@ const legend = """
   Swing: how many percentage points the final score will move the chance, on average.
   """
 
-// A finished season, in which Cedar had a match fewer than the others.
-const uneven_season = """
-  \{
-    "teams": [
-      \{"name": "Ash", "scoring_rate": 1.5},
-      \{"name": "Birch", "scoring_rate": 1.5},
-      \{"name": "Cedar", "scoring_rate": 1.5, "matches": 2}
-    ],
-    "tiebreakers": ["goal_difference"],
-    "zones": [\{"name": "Title", "places": [1, 1]}],
-    "matches_per_team": 3,
-    "results": [
-      \{"home": "Ash", "away": "Birch", "score": [2, 0]},
-      \{"home": "Birch", "away": "Ash", "score": [1, 0]},
-      \{"home": "Ash", "away": "Cedar", "score": [1, 0]},
-      \{"home": "Cedar", "away": "Birch", "score": [0, 1]}
-    ]
-  }
-  """
-
-// Birch is 2-0 down after 80 minutes, so few trials have a draw, and fewer an away win.
-const two_down = """
-  \{
-    "teams": [
-      \{"name": "Ash", "scoring_rate": 1.5},
-      \{"name": "Birch", "scoring_rate": 1.5},
-      \{"name": "Cedar", "scoring_rate": 1.5}
-    ],
-    "tiebreakers": ["goal_difference", "goals_for"],
-    "zones": [\{"name": "Title", "places": [1, 1]}],
-    "matches_per_team": 2,
-    "results": [\{"home": "Ash", "away": "Cedar", "score": [1, 1]}],
-    "live": [\{"home": "Ash", "away": "Birch", "score": [2, 0], "minute": 80}],
-    "fixtures": [\{"home": "Birch", "away": "Cedar"}]
-  }
-  """
-
-fn refused(message: Str) -> CommandResult {
-  CommandResult { exit_code: 1, stderr: "league-odds: {message}\n" }
-}
-
 test "teams needn't all play as many matches" with scenarios {
   with_tool(() => {
     expect run_command("", input: uneven_season) == CommandResult {
@@ -122,29 +100,31 @@ test "teams needn't all play as many matches" with scenarios {
 
 test "the first team with the wrong number of matches is named" with scenarios {
   with_tool(() => {
-    one_for_cedar = two_down.replace(`"name": "Cedar"`, `"name": "Cedar", "matches": 1`)
+    one_for_cedar = edited(two_down, given => given.teams[2].matches = 1)
     expect run_command("", input: one_for_cedar)
       == refused("teams[2].matches: is 1, but Cedar has 2 matches")
 
-    still_live = `"live": [{"home": "Birch", "away": "Ash", "score": [1, 0], "minute": 90}]`
-    expect run_command("", input: uneven_season.replace(`"results"`, "{still_live}, \"results\""))
+    still_live = LiveEntry { home: "Birch", away: "Ash", score: (1, 0), minute: 90 }
+    expect run_command("", input: edited(uneven_season, given => given.live.push(still_live)))
       == refused("matches_per_team: is 3, but Ash has 4 matches")
   })
 }
 
 test "a feed that drops or doubles a live match gets no odds" with scenarios {
   with_tool(() => {
-    whole = last_day.utf8_lossy()
-    dropped = "{whole.cut_text(`"live"`).0} \"live\": []}"
-    doubled =
-      whole.replace(`"live"`, `"fixtures": [{"home": "Ashford", "away": "Dunmere"}], "live"`)
+    dropped = edited(last_day, given => given.live.clear())
+    doubled = edited(last_day, given => {
+      given.fixtures.push(FixtureEntry { home: "Ashford", away: "Dunmere" })
+    })
+
     expect run_command("", input: dropped)
       == refused("matches_per_team: is 6, but Ashford has 5 matches")
     expect run_command("", input: doubled)
       == refused("matches_per_team: is 6, but Ashford has 7 matches")
 
-    uncounted = each(dropped, doubled).replace(`"matches_per_team": 6,`, "")
-    expect run_command("", input: uncounted) == refused("matches_per_team: is needed")
+    var uncounted = json.parse(each(dropped, doubled)).tree()
+    _ = uncounted.remove("matches_per_team")
+    expect run_command("", input: uncounted.json()) == refused("matches_per_team: is needed")
   })
 }
 
@@ -256,7 +236,11 @@ test "a chance is shown from the hundredth trial with its result" with scenarios
 
 test "in JSON, too few trials is a label with no probability" with scenarios {
   with_tool(() => {
-    last_minute = two_down.replace(`[2, 0], "minute": 80`, `[1, 0], "minute": 94`)
+    last_minute = edited(two_down, given => {
+      given.live[0].score = (1, 0)
+      given.live[0].minute = 94
+    })
+
     expected: List<Text> = [
       `{"trials":20000,"today":[{"home":"Ash","away":"Birch",`,
       `"outcomes":{"home_win":{"label":"98.5%","probability":0.9846},"draw":{"label":"1.5%","probability":0.0154},`,
@@ -298,35 +282,6 @@ test "a reader that goes away ends the tool with 141" with scenarios {
     expect process.wait_for_exit(1m) == 141
   })
 }
-
-const last_day_events: [u8] = embed "../examples/last-day-events.jsonl"
-
-// Follows the events, and returns the result without its opening report, which has to be the one
-// that a run without events prints.
-fn updates(league: [u8], events: [u8], options: Str = "") -> CommandResult {
-  write_file("league.json", league)
-  write_file("day.jsonl", events)
-  opening = run_command("league.json {options}").stdout
-  followed = run_command("--events day.jsonl league.json {options}")
-  expect followed.stdout.starts_with(opening)
-  CommandResult { ..followed, stdout: followed.stdout.trim_prefix(opening) }
-}
-
-// A season of one match, between Ash and Birch.
-fn one_match(listed: Str) -> Text {
-  """
-    \{
-      "teams": [\{"name": "Ash", "scoring_rate": 1.5}, \{"name": "Birch", "scoring_rate": 1.2}],
-      "tiebreakers": ["goal_difference"],
-      "zones": [\{"name": "Title", "places": [1, 1]}],
-      "matches_per_team": 1,
-      {listed}
-    }
-    """
-}
-
-const not_started = one_match(`"fixtures": [{"home": "Ash", "away": "Birch", "today": true}]`)
-const kick_off = `{"event": "kick_off", "home": "Ash", "away": "Birch"}`
 
 test "each event gets a heading and its moves" with scenarios {
   with_tool(() => {
@@ -578,10 +533,9 @@ test "blank lines are counted but skipped, and bad UTF-8 doesn't stop the run" w
 
 test "a name can't add a line to an update or to a refusal" with scenarios {
   with_tool(() => {
-    odd = `B\n\u200eh`
     full_time = `{"event": "full_time", "home": "Ash", "away": "Birch", "score": [1, 0]}`
-    events = "{kick_off}\n{full_time}\n{full_time}".replace("Birch", odd)
-    league = not_started.replace("Birch", odd).replace("Title", `T\u001be`)
+    events = with_unprintable_birch("{kick_off}\n{full_time}\n{full_time}")
+    league = edited(with_unprintable_birch(not_started), given => given.zones[0].name = "T\u{1b}e")
     followed = updates(league, events, "--trials 1000")
     expect run_command("league.json --trials 1").stdout.contains("Ash v B\u{fffd}h ")
     expect followed.stderr.lines().size == 1
@@ -689,37 +643,6 @@ test "with --json, each update is one line, and so are the opening odds" with sc
   })
 }
 
-const early_season = """
-  \{
-    "tiebreakers": [
-      "head_to_head_points", "head_to_head_goal_difference", "goal_difference", "goals_for"
-    ],
-    "zones": [
-      \{"name": "Title", "places": [1, 1]},
-      \{"name": "Relegation", "places": [4, 4]}
-    ],
-    "matches_per_team": 6,
-    "teams": [
-      \{"name": "Ashford", "scoring_rate": 1.8},
-      \{"name": "Brookley", "scoring_rate": 1.4},
-      \{"name": "Carwick", "scoring_rate": 1.1},
-      \{"name": "Dunmere", "scoring_rate": 0.9}
-    ],
-    "results": [
-      \{"home": "Ashford", "away": "Brookley", "score": [1, 1]},
-      \{"home": "Carwick", "away": "Dunmere", "score": [2, 0]}
-    ],
-    "live": [\{"home": "Ashford", "away": "Carwick", "score": [1, 0], "minute": 60}],
-    "fixtures": [
-      \{"home": "Brookley", "away": "Dunmere", "today": true},
-      \{"home": "Dunmere", "away": "Ashford"}, \{"home": "Carwick", "away": "Brookley"},
-      \{"home": "Brookley", "away": "Ashford"}, \{"home": "Dunmere", "away": "Carwick"},
-      \{"home": "Carwick", "away": "Ashford"}, \{"home": "Dunmere", "away": "Brookley"},
-      \{"home": "Ashford", "away": "Dunmere"}, \{"home": "Brookley", "away": "Carwick"}
-    ]
-  }
-  """
-
 test "an adjustment gets a heading and its moves" with scenarios {
   with_tool(() => {
     events = """
@@ -744,11 +667,13 @@ test "an adjustment gets a heading and its moves" with scenarios {
 
 test "a total replaces the one before, and no match needs to be on today" with scenarios {
   with_tool(() => {
-    league = early_season
-      .replace(`1.8`, `1.8, "points_adjustment": -3`)
-      .replace(`{"home": "Ashford", "away": "Carwick", "score": [1, 0], "minute": 60}`, "")
-      .replace(`"fixtures": [`, `"fixtures": [{"home": "Ashford", "away": "Carwick"},`)
-      .replace(`, "today": true`, "")
+    league = edited(early_season, given => {
+      given.teams[0].points_adjustment = -3  // Ashford has already been docked.
+      postponed = given.live.remove(0)
+      given.fixtures.insert(0, FixtureEntry { home: postponed.home, away: postponed.away })
+      for edit game in given.fixtures { game.today = false }
+    })
+
     events = """
       \{"event": "adjustment", "team": "ASHFORD", "points_adjustment": -2}
       \{"event": "adjustment", "team": "ashford", "points_adjustment": 0}
@@ -970,7 +895,7 @@ test "an adjustment that would undo a label ends the run, with its input open" w
 test "an adjustment's heading has the name as the report prints it" with scenarios {
   with_tool(() => {
     ruling = `{"event": "adjustment", "team": "b\n\u200eH", "points_adjustment": 1}`
-    followed = updates(not_started.replace("Birch", `B\n\u200eh`), ruling, "--trials 100")
+    followed = updates(with_unprintable_birch(not_started), ruling, "--trials 100")
     expect followed.stdout.starts_with("\nAdjustment: B\u{fffd}h +1\n")
   })
 }
@@ -978,7 +903,7 @@ test "an adjustment's heading has the name as the report prints it" with scenari
 test "with --json, an adjustment has its moves and the odds of a fresh run" with scenarios {
   with_tool(() => {
     ruling = `{"event": "adjustment", "team": "Carwick", "points_adjustment": -4}`
-    docked = early_season.replace(`1.1`, `1.1, "points_adjustment": -4`)
+    docked = edited(early_season, given => given.teams[2].points_adjustment = -4)
     before = run_command("--trials 1000 --json", input: early_season).stdout
     after = run_command("--trials 1000 --json", input: docked).stdout
     moves = [
@@ -1119,15 +1044,11 @@ test "a corrected full time ends the run, but a resent line doesn't" with scenar
 
 test "a goal starts a match whose kick-off was lost" with scenarios {
   with_tool(() => {
-    league = last_day.utf8_lossy()
-      .replace(
-        `{"home": "Ashford", "away": "Dunmere", "score": [1, 1], "minute": 70, "dismissed": [0, 1]},`,
-        "",
-      )
-      .replace(
-        `"live"`,
-        `"fixtures": [{"home": "Ashford", "away": "Dunmere", "today": true}], "live"`,
-      )
+    league = edited(last_day, given => {
+      game = given.live.remove(0)  // Ashford v Dunmere hasn't kicked off.
+      given.fixtures.push(FixtureEntry { home: game.home, away: game.away, today: true })
+    })
+
     events = """
       \{"event": "goal", "home": "Ashford", "away": "Dunmere", "minute": 20, "score": [0, 1]}
       \{"event": "full_time", "home": "Ashford", "away": "Dunmere", "score": [0, 1]}
@@ -1157,10 +1078,6 @@ test "a goal starts a match whose kick-off was lost" with scenarios {
     expect updates(league, events) == CommandResult { stdout }
   })
 }
-
-const double_header = not_started
-  .replace(`"matches_per_team": 1`, `"matches_per_team": 2`)
-  .replace(`"fixtures": [`, `"fixtures": [{"home": "Ash", "away": "Birch", "today": true},`)
 
 test "a refused line starts no match, and a resent one doesn't play a second" with scenarios {
   with_tool(() => {
@@ -1290,10 +1207,17 @@ test "whatever the options, each file of events is followed or the command is re
 
 test "a zone's name can't be blank or repeat another's" with scenarios {
   with_tool(() => {
-    league = last_day.utf8_lossy().replace("Title", "Play-off")
-    expect run_command("", input: league.replace("Relegation", "play-off"))
-      == refused("zones[1].name: play-off is listed twice")
-    expect run_command("", input: league.replace("Play-off", each("", " ")))
-      == refused("zones[0].name: can't be blank")
+    (first, second, message) = each(
+      ("Play-off", "play-off", "zones[1].name: play-off is listed twice"),
+      ("", "Relegation", "zones[0].name: can't be blank"),
+      (" ", "Relegation", "zones[0].name: can't be blank"),
+    )
+
+    league = edited(last_day, given => {
+      given.zones[0].name = first
+      given.zones[1].name = second
+    })
+
+    expect run_command("", input: league) == refused(message)
   })
 }
