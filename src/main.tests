@@ -4,8 +4,8 @@ import random
 import server/scenarios { CommandResult, run_command, start_command, write_file }
 import ./snapshot { FixtureEntry, LiveEntry }
 import ./end_to_end/leagues {
-  double_header, early_season, edited, kick_off, last_day, last_day_events, not_started, one_match,
-  two_down, uneven_season, with_unprintable_birch,
+  ashford_goal, ashford_goal_update, double_header, early_season, edited, kick_off, last_day,
+  last_day_events, not_started, one_match, two_down, uneven_season, with_unprintable_birch,
 }
 
 pub fn with_tool(scene: fn()) {
@@ -287,11 +287,7 @@ test "each event gets a heading and its moves" with scenarios {
   with_tool(() => {
     stdout = """
 
-      Goal: Ashford 2-1 Dunmere, 78'
-        Ashford, Title: 52.2% -> 94.2%
-        Brookley, Title: 47.8% -> 5.8%
-        Carwick, Relegation: 47.8% -> 5.8%
-        Dunmere, Relegation: 52.2% -> 94.2%
+      {ashford_goal_update}
 
       Dismissal: Brookley 1-0 Carwick, 80'
 
@@ -327,7 +323,7 @@ test "each event gets a heading and its moves" with scenarios {
 test "a refused line gets its number and reason, and the run goes on" with scenarios {
   with_tool(() => {
     events = """
-      \{"event": "goal", "home": "Ashford", "away": "Dunmere", "minute": 78, "score": [2, 1]}
+      {ashford_goal}
       \{"event": "goal", "home": "Ashford", "away": "Dunmere", "minute": 94, "score": [2, 1]}
       \{"event": "goal", "home": "Ashford", "away": "Dunmere", "minute": 60, "score": [1, 1]}
       \{"event": "full_time", "home": "Carwick", "away": "Brookley", "score": [1, 1]}
@@ -340,11 +336,7 @@ test "a refused line gets its number and reason, and the run goes on" with scena
       """
     stdout = """
 
-      Goal: Ashford 2-1 Dunmere, 78'
-        Ashford, Title: 52.2% -> 94.2%
-        Brookley, Title: 47.8% -> 5.8%
-        Carwick, Relegation: 47.8% -> 5.8%
-        Dunmere, Relegation: 52.2% -> 94.2%
+      {ashford_goal_update}
 
       Clock: Ashford 2-1 Dunmere, 79'
 
@@ -938,17 +930,13 @@ test "with --json, an adjustment has its moves and the odds of a fresh run" with
 test "a full time without a disallowed goal ends the run" with scenarios {
   with_tool(() => {
     events = """
-      \{"event": "goal", "home": "Ashford", "away": "Dunmere", "minute": 78, "score": [2, 1]}
+      {ashford_goal}
       \{"event": "full_time", "home": "Ashford", "away": "Dunmere", "score": [1, 1]}
       \{"event": "full_time", "home": "Brookley", "away": "Carwick", "score": [1, 0]}
       """
     stdout = """
 
-      Goal: Ashford 2-1 Dunmere, 78'
-        Ashford, Title: 52.2% -> 94.2%
-        Brookley, Title: 47.8% -> 5.8%
-        Carwick, Relegation: 47.8% -> 5.8%
-        Dunmere, Relegation: 52.2% -> 94.2%
+      {ashford_goal_update}
 
       """
     stderr = """
@@ -962,24 +950,15 @@ test "a full time without a disallowed goal ends the run" with scenarios {
 test "a goal that raises one total and lowers the other ends the run" with scenarios {
   with_tool(() => {
     events = """
-      \{"event": "goal", "home": "Ashford", "away": "Dunmere", "minute": 78, "score": [2, 1]}
+      {ashford_goal}
       \{"event": "goal", "home": "Ashford", "away": "Dunmere", "minute": 94, "score": [2, 1]}
       \{"event": "goal", "home": "Ashford", "away": "Dunmere", "minute": 94, "score": [1, 3]}
       \{"event": "full_time", "home": "Brookley", "away": "Carwick", "score": [0, 0]}
       \{"event":"goal"
-      \{"event": "clock", "home": "Ashford", "away": "Dunmere", "minute": 94, "score": [2, 1]}
-      \{"event": "clock", "home": "Dunmere", "away": "Ashford", "minute": 94}
-      \{"event": "clock", "home": "Ashford", "away": "Dunmere", "minute": 79}
-      \{"event": "full_time", "home": "Ashford", "away": "Dunmere", "score": [2, 1]}
-      \{"event": "goal", "home": "Ashford", "away": "Dunmere", "minute": 95, "score": [2, 2]}
       """
     stdout = """
 
-      Goal: Ashford 2-1 Dunmere, 78'
-        Ashford, Title: 52.2% -> 94.2%
-        Brookley, Title: 47.8% -> 5.8%
-        Carwick, Relegation: 47.8% -> 5.8%
-        Dunmere, Relegation: 52.2% -> 94.2%
+      {ashford_goal_update}
 
       """
     stderr = """
@@ -994,13 +973,9 @@ test "a goal that raises one total and lowers the other ends the run" with scena
 test "a corrected full time ends the run, but a resent line doesn't" with scenarios {
   with_tool(() => {
     events = """
-      \{"event": "goal", "home": "Ashford", "away": "Dunmere", "minute": 78, "score": [2, 1]}
+      {ashford_goal}
       \{"event": "goal", "home": "Ashford", "away": "Dunmere", "minute": 94, "score": [2, 1]}
       \{"event": "goal", "home": "Ashford", "away": "Dunmere", "minute": 30, "score": [1, 0]}
-      \{"event":"goal"
-      \{"event": "clock", "home": "Ashford", "away": "Dunmere", "minute": 94, "score": [2, 1]}
-      \{"event": "clock", "home": "Dunmere", "away": "Ashford", "minute": 94}
-      \{"event": "clock", "home": "Ashford", "away": "Dunmere", "minute": 79}
       \{"event": "full_time", "home": "Ashford", "away": "Dunmere", "score": [2, 1]}
       \{"event": "goal", "home": "Ashford", "away": "Dunmere", "minute": 95, "score": [2, 2]}
       \{"event": "full_time", "home": "Ashford", "away": "Dunmere", "score": [2, 1]}
@@ -1010,13 +985,7 @@ test "a corrected full time ends the run, but a resent line doesn't" with scenar
       """
     stdout = """
 
-      Goal: Ashford 2-1 Dunmere, 78'
-        Ashford, Title: 52.2% -> 94.2%
-        Brookley, Title: 47.8% -> 5.8%
-        Carwick, Relegation: 47.8% -> 5.8%
-        Dunmere, Relegation: 52.2% -> 94.2%
-
-      Clock: Ashford 2-1 Dunmere, 79'
+      {ashford_goal_update}
 
       Full time: Ashford 2-1 Dunmere
         Ashford, Title: 94.2% -> certain
@@ -1030,12 +999,9 @@ test "a corrected full time ends the run, but a resent line doesn't" with scenar
     stderr = """
       league-odds: line 2: score: is already 2-1
       league-odds: line 3: score: can't fall from 2-1 to 1-0
-      league-odds: line 4: must be JSON, but ends too soon
-      league-odds: line 5: score: the name at column 72 isn't allowed here
-      league-odds: line 6: Dunmere v Ashford isn't live
-      league-odds: line 9: Ashford v Dunmere isn't live
-      league-odds: line 10: Ashford v Dunmere isn't live
-      league-odds: line 12: score: Ashford v Dunmere isn't live, and has no result of 1-2, so it needs a fresh snapshot
+      league-odds: line 5: Ashford v Dunmere isn't live
+      league-odds: line 6: Ashford v Dunmere isn't live
+      league-odds: line 8: score: Ashford v Dunmere isn't live, and has no result of 1-2, so it needs a fresh snapshot
 
       """
     expect updates(last_day, events) == CommandResult { exit_code: 4, stdout, stderr }
@@ -1165,10 +1131,7 @@ const events_twice = "league-odds: --events can only be given once"
 
 test "a second --events is refused" with scenarios {
   with_tool(() => {
-    write_file(
-      "first.jsonl",
-      `{"event": "goal", "home": "Ashford", "away": "Dunmere", "minute": 78, "score": [2, 1]}`,
-    )
+    write_file("first.jsonl", ashford_goal)
     write_file(
       "second.jsonl",
       `{"event": "full_time", "home": "Brookley", "away": "Carwick", "score": [1, 0]}`,

@@ -13,6 +13,18 @@ pub fn edited(league: [u8], change: fn(edit Snapshot)) -> Text {
 pub const last_day: [u8] = embed "../../examples/last-day.json"
 pub const last_day_events: [u8] = embed "../../examples/last-day-events.jsonl"
 
+// The first of those events, and the update that it gets.
+pub const ashford_goal =
+  `{"event": "goal", "home": "Ashford", "away": "Dunmere", "minute": 78, "score": [2, 1]}`
+
+pub const ashford_goal_update = """
+  Goal: Ashford 2-1 Dunmere, 78'
+    Ashford, Title: 52.2% -> 94.2%
+    Brookley, Title: 47.8% -> 5.8%
+    Carwick, Relegation: 47.8% -> 5.8%
+    Dunmere, Relegation: 52.2% -> 94.2%
+  """
+
 // The same teams in their second round. Ashford v Carwick is live, and Brookley v Dunmere is later
 // today.
 pub const early_season = """
