@@ -1,11 +1,9 @@
 // These tests run the real main on a simulated machine.
-import json
 import random
 import server/scenarios { CommandResult, run_command, start_command, write_file }
-import ./snapshot { FixtureEntry, LiveEntry }
 import ./end_to_end/leagues {
   ashford_goal, ashford_goal_update, double_header, early_season, edited, kick_off, last_day,
-  last_day_events, not_started, one_match, two_down, uneven_season, with_unprintable_birch,
+  last_day_events, not_started, one_match, with_unprintable_birch,
 }
 
 pub fn with_tool(scene: fn()) {
@@ -26,6 +24,14 @@ pub fn updates(league: [u8], events: [u8], options: Str = "") -> CommandResult {
 pub fn refused(message: Str) -> CommandResult {
   CommandResult { exit_code: 1, stderr: "league-odds: {message}\n" }
 }
+
+// How every report ends.
+pub const legend = """
+  certain, eliminated: points bounds prove it.
+  likely, unlikely: it happened in every trial or in none, but the bounds don't prove it.
+  too few trials: fewer than 100 trials had that result.
+  Swing: how many percentage points the final score will move the chance, on average.
+  """
 
 test "the table counts live scores, and comes from a file or standard input" with scenarios {
   with_tool(() => {
@@ -61,208 +67,6 @@ test "each kind of mistake has its message and exit code" with scenarios {
     expect run_command("", input: "nonsense").exit_code == 1
     expect run_command("league.json --trials 0").exit_code == 2
     expect run_command("--help").stdout.contains("usage")
-  })
-}
-
-const legend = """
-  certain, eliminated: points bounds prove it.
-  likely, unlikely: it happened in every trial or in none, but the bounds don't prove it.
-  too few trials: fewer than 100 trials had that result.
-  Swing: how many percentage points the final score will move the chance, on average.
-  """
-
-test "teams needn't all play as many matches" with scenarios {
-  with_tool(() => {
-    expect run_command("", input: uneven_season) == CommandResult {
-      stdout: """
-        Table, with live scores as they stand
-           Team   P  GD  Pts       Title
-        1  Ash    3  +2    6      likely
-        2  Birch  3   0    6    unlikely
-        3  Cedar  2  -2    0  eliminated
-
-        Ash
-          1st likely  2nd unlikely  3rd eliminated
-
-        Birch
-          1st unlikely  2nd likely  3rd eliminated
-
-        Cedar
-          1st-2nd eliminated  3rd certain
-
-        From 20,000 trials.
-        {legend}
-
-        """,
-    }
-  })
-}
-
-test "the first team with the wrong number of matches is named" with scenarios {
-  with_tool(() => {
-    one_for_cedar = edited(two_down, given => given.teams[2].matches = 1)
-    expect run_command("", input: one_for_cedar)
-      == refused("teams[2].matches: is 1, but Cedar has 2 matches")
-
-    still_live = LiveEntry { home: "Birch", away: "Ash", score: (1, 0), minute: 90 }
-    expect run_command("", input: edited(uneven_season, given => given.live.push(still_live)))
-      == refused("matches_per_team: is 3, but Ash has 4 matches")
-  })
-}
-
-test "a feed that drops or doubles a live match gets no odds" with scenarios {
-  with_tool(() => {
-    dropped = edited(last_day, given => given.live.clear())
-    doubled = edited(last_day, given => {
-      given.fixtures.push(FixtureEntry { home: "Ashford", away: "Dunmere" })
-    })
-
-    expect run_command("", input: dropped)
-      == refused("matches_per_team: is 6, but Ashford has 5 matches")
-    expect run_command("", input: doubled)
-      == refused("matches_per_team: is 6, but Ashford has 7 matches")
-
-    var uncounted = json.parse(each(dropped, doubled)).tree()
-    _ = uncounted.remove("matches_per_team")
-    expect run_command("", input: uncounted.json()) == refused("matches_per_team: is needed")
-  })
-}
-
-test "a chance that rests on about 20 trials isn't shown" with scenarios {
-  with_tool(() => {
-    printed = run_command("--seed {each(6, 2)}", input: two_down).stdout
-    birch = printed.split_text("\n\n").first_where(section => section.starts_with("Birch\n"))
-    expect birch is some(section) and section.ends_with("%  too few trials")
-  })
-}
-
-test "a rare result has too few trials, unless the bounds settle it" with scenarios {
-  with_tool(() => {
-    expect run_command("--seed 6", input: two_down).stdout == """
-      Table, with live scores as they stand
-         Team   P  GD  Pts  Title
-      1  Ash    2  +2    4  88.8%
-      2  Cedar  1   0    1  10.3%
-      3  Birch  1  -2    0   0.9%
-
-      Today's matches  Minute  Sent off  Home win  Draw  Away win
-      Ash 2-0 Birch       80'               98.3%  1.6%     <0.1%
-
-      Ash
-        1st 88.8%  2nd 11.1%  3rd 0.1%
-        Matters most   For    Swing  If home win  If draw  If away win
-        Ash 2-0 Birch  Title    5.3        90.1%    10.0%   eliminated
-
-      Cedar
-        1st 10.3%  2nd 45.9%  3rd 43.8%
-        Matters most   For    Swing  If home win  If draw     If away win
-        Ash 2-0 Birch  Title    3.7         9.9%    34.3%  too few trials
-
-      Birch
-        1st 0.9%  2nd 43.0%  3rd 56.1%
-        Matters most   For    Swing  If home win  If draw     If away win
-        Ash 2-0 Birch  Title    1.8   eliminated    55.8%  too few trials
-
-      From 20,000 trials.
-      {legend}
-
-      """
-  })
-}
-
-// The draw has 99 trials in the first run, and 100 in the second.
-test "a chance is shown from the hundredth trial with its result" with scenarios {
-  with_tool(() => {
-    expect run_command("--trials 5470", input: two_down).stdout == """
-      Table, with live scores as they stand
-         Team   P  GD  Pts  Title
-      1  Ash    2  +2    4  88.1%
-      2  Cedar  1   0    1  10.7%
-      3  Birch  1  -2    0   1.1%
-
-      Today's matches  Minute  Sent off  Home win  Draw  Away win
-      Ash 2-0 Birch       80'               98.1%  1.8%     <0.1%
-
-      Ash
-        1st 88.1%  2nd 11.7%  3rd 0.2%
-        Matters most   For    Swing  If home win         If draw  If away win
-        Ash 2-0 Birch  Title    6.0        89.7%  too few trials   eliminated
-
-      Cedar
-        1st 10.7%  2nd 46.5%  3rd 42.7%
-        Matters most   For    Swing  If home win         If draw     If away win
-        Ash 2-0 Birch  Title    4.2        10.3%  too few trials  too few trials
-
-      Birch
-        1st 1.1%  2nd 41.8%  3rd 57.1%
-        Matters most   For    Swing  If home win         If draw     If away win
-        Ash 2-0 Birch  Title    2.2   eliminated  too few trials  too few trials
-
-      From 5,470 trials.
-      {legend}
-
-      """
-    expect run_command("--trials 5490", input: two_down).stdout == """
-      Table, with live scores as they stand
-         Team   P  GD  Pts  Title
-      1  Ash    2  +2    4  88.1%
-      2  Cedar  1   0    1  10.7%
-      3  Birch  1  -2    0   1.1%
-
-      Today's matches  Minute  Sent off  Home win  Draw  Away win
-      Ash 2-0 Birch       80'               98.1%  1.8%     <0.1%
-
-      Ash
-        1st 88.1%  2nd 11.7%  3rd 0.2%
-        Matters most   For    Swing  If home win  If draw  If away win
-        Ash 2-0 Birch  Title    6.0        89.7%     7.0%   eliminated
-
-      Cedar
-        1st 10.7%  2nd 46.5%  3rd 42.8%
-        Matters most   For    Swing  If home win  If draw     If away win
-        Ash 2-0 Birch  Title    4.1        10.3%    33.0%  too few trials
-
-      Birch
-        1st 1.1%  2nd 41.8%  3rd 57.1%
-        Matters most   For    Swing  If home win  If draw     If away win
-        Ash 2-0 Birch  Title    2.3   eliminated    60.0%  too few trials
-
-      From 5,490 trials.
-      {legend}
-
-      """
-  })
-}
-
-test "in JSON, too few trials is a label with no probability" with scenarios {
-  with_tool(() => {
-    last_minute = edited(two_down, given => {
-      given.live[0].score = (1, 0)
-      given.live[0].minute = 94
-    })
-
-    expected: List<Text> = [
-      `{"trials":20000,"today":[{"home":"Ash","away":"Birch",`,
-      `"outcomes":{"home_win":{"label":"98.5%","probability":0.9846},"draw":{"label":"1.5%","probability":0.0154},`,
-      `"away_win":{"label":"unlikely"}}}],"teams":[`,
-      `{"name":"Ash","zones":[{"name":"Title","chance":{"label":"72.4%","probability":0.72435}}],`,
-      `"places":[{"label":"72.4%","probability":0.72435},{"label":"27.4%","probability":0.2736},{"label":"0.2%","probability":0.00205}],`,
-      `"matters_most":[{"home":"Ash","away":"Birch","zone":"Title","swing":0.01920997999999999,`,
-      `"chance_after":{"home_win":{"label":"73.4%","probability":0.7341052203940687},"draw":{"label":"10.1%","probability":0.10064935064935066},`,
-      `"away_win":{"label":"eliminated"}}}]},`,
-      `{"name":"Birch","zones":[{"name":"Title","chance":{"label":"0.7%","probability":0.00715}}],`,
-      `"places":[{"label":"0.7%","probability":0.00715},{"label":"42.5%","probability":0.4252},{"label":"56.8%","probability":0.56765}],`,
-      `"matters_most":[{"home":"Ash","away":"Birch","zone":"Title","swing":0.01407978,`,
-      `"chance_after":{"home_win":{"label":"eliminated"},"draw":{"label":"46.4%","probability":0.4642857142857143},`,
-      `"away_win":{"label":"too few trials"}}}]},`,
-      `{"name":"Cedar","zones":[{"name":"Title","chance":{"label":"26.9%","probability":0.2685}}],`,
-      `"places":[{"label":"26.9%","probability":0.2685},{"label":"30.1%","probability":0.3012},{"label":"43.0%","probability":0.4303}],`,
-      `"matters_most":[{"home":"Ash","away":"Birch","zone":"Title","swing":0.006016099999999999,`,
-      `"chance_after":{"home_win":{"label":"26.6%","probability":0.26589477960593133},"draw":{"label":"43.5%","probability":0.43506493506493504},`,
-      `"away_win":{"label":"too few trials"}}}]}]}`,
-    ]
-
-    expect run_command("--json", input: last_minute).stdout == "{expected.join("")}\n"
   })
 }
 
@@ -662,7 +466,7 @@ test "a total replaces the one before, and no match needs to be on today" with s
     league = edited(early_season, given => {
       given.teams[0].points_adjustment = -3  // Ashford has already been docked.
       postponed = given.live.remove(0)
-      given.fixtures.insert(0, FixtureEntry { home: postponed.home, away: postponed.away })
+      given.fixtures.insert(0, snapshot.FixtureEntry { home: postponed.home, away: postponed.away })
       for edit game in given.fixtures { game.today = false }
     })
 
@@ -1012,7 +816,7 @@ test "a goal starts a match whose kick-off was lost" with scenarios {
   with_tool(() => {
     league = edited(last_day, given => {
       game = given.live.remove(0)  // Ashford v Dunmere hasn't kicked off.
-      given.fixtures.push(FixtureEntry { home: game.home, away: game.away, today: true })
+      given.fixtures.push(snapshot.FixtureEntry { home: game.home, away: game.away, today: true })
     })
 
     events = """
@@ -1165,22 +969,5 @@ test "whatever the options, each file of events is followed or the command is re
     } else {
       expect ran.exit_code == 0 and ran.stdout.lines().size == 1 + event_files
     }
-  })
-}
-
-test "a zone's name can't be blank or repeat another's" with scenarios {
-  with_tool(() => {
-    (first, second, message) = each(
-      ("Play-off", "play-off", "zones[1].name: play-off is listed twice"),
-      ("", "Relegation", "zones[0].name: can't be blank"),
-      (" ", "Relegation", "zones[0].name: can't be blank"),
-    )
-
-    league = edited(last_day, given => {
-      given.zones[0].name = first
-      given.zones[1].name = second
-    })
-
-    expect run_command("", input: league) == refused(message)
   })
 }
