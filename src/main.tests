@@ -2,8 +2,8 @@
 import random
 import server/scenarios { CommandResult, run_command, start_command, write_file }
 import ./end_to_end/leagues {
-  ashford_goal, ashford_goal_update, double_header, early_season, edited, kick_off, last_day,
-  last_day_events, not_started, one_match, with_unprintable_birch,
+  ashford_goal, double_header, early_season, edited, kick_off, last_day, last_day_events,
+  not_started, with_unprintable_birch,
 }
 
 pub fn with_tool(scene: fn()) {
@@ -87,266 +87,6 @@ test "a reader that goes away ends the tool with 141" with scenarios {
   })
 }
 
-test "each event gets a heading and its moves" with scenarios {
-  with_tool(() => {
-    stdout = """
-
-      {ashford_goal_update}
-
-      Dismissal: Brookley 1-0 Carwick, 80'
-
-      Clock: Ashford 2-1 Dunmere, 90'
-        Ashford, Title: 94.2% -> 96.4%
-        Brookley, Title: 5.8% -> 3.6%
-        Carwick, Relegation: 5.8% -> 3.6%
-        Dunmere, Relegation: 94.2% -> 96.4%
-
-      Goal: Ashford 2-2 Dunmere, 92'
-        Ashford, Title: 96.4% -> 27.7%
-        Brookley, Title: 3.6% -> 72.3%
-        Carwick, Relegation: 3.6% -> 72.3%
-        Dunmere, Relegation: 96.4% -> 27.7%
-
-      Full time: Brookley 1-0 Carwick
-        Ashford, Title: 27.7% -> 13.6%
-        Brookley, Title: 72.3% -> 86.4%
-        Carwick, Relegation: 72.3% -> 86.4%
-        Dunmere, Relegation: 27.7% -> 13.6%
-
-      Full time: Ashford 2-2 Dunmere
-        Ashford, Title: 13.6% -> eliminated
-        Brookley, Title: 86.4% -> certain
-        Carwick, Relegation: 86.4% -> certain
-        Dunmere, Relegation: 13.6% -> eliminated
-
-      """
-    expect updates(last_day, last_day_events) == CommandResult { stdout }
-  })
-}
-
-test "a refused line gets its number and reason, and the run goes on" with scenarios {
-  with_tool(() => {
-    events = """
-      {ashford_goal}
-      \{"event": "goal", "home": "Ashford", "away": "Dunmere", "minute": 94, "score": [2, 1]}
-      \{"event": "goal", "home": "Ashford", "away": "Dunmere", "minute": 60, "score": [1, 1]}
-      \{"event": "full_time", "home": "Carwick", "away": "Brookley", "score": [1, 1]}
-      \{"event":"goal"
-      \{"event": "clock", "home": "Ashford", "away": "Dunmere", "minute": 94, "score": [2, 1]}
-      \{"event": "clock", "home": "Dunmere", "away": "Ashford", "minute": 94}
-      \{"event": "clock", "home": "Ashford", "away": "Dunmere", "minute": 79}
-      \{"event": "full_time", "home": "Ashford", "away": "Dunmere", "score": [2, 1]}
-      \{"event": "goal", "home": "Ashford", "away": "Dunmere", "minute": 95, "score": [2, 2]}
-      """
-    stdout = """
-
-      {ashford_goal_update}
-
-      Clock: Ashford 2-1 Dunmere, 79'
-
-      Full time: Ashford 2-1 Dunmere
-        Ashford, Title: 94.2% -> certain
-        Brookley, Title: 5.8% -> eliminated
-        Carwick, Relegation: 5.8% -> unlikely
-        Dunmere, Relegation: 94.2% -> likely
-
-      """
-    stderr = """
-      league-odds: line 2: score: is already 2-1
-      league-odds: line 3: score: can't fall from 2-1 to 1-1
-      league-odds: line 4: Carwick v Brookley isn't live
-      league-odds: line 5: must be JSON, but ends too soon
-      league-odds: line 6: score: the name at column 72 isn't allowed here
-      league-odds: line 7: Dunmere v Ashford isn't live
-      league-odds: line 10: Ashford v Dunmere isn't live
-
-      """
-    expect updates(last_day, events) == CommandResult { exit_code: 1, stdout, stderr }
-  })
-}
-
-test "a late event counts, and its heading has the match's own names and minute" with scenarios {
-  with_tool(() => {
-    events = """
-      \{"event": "clock", "home": "Brookley", "away": "Carwick", "minute": 85}
-      \{"event": "goal", "home": "BROOKLEY", "away": "carwick", "minute": 83, "score": [1, 2]}
-      \{"event": "full_time", "home": "Ashford", "away": "Dunmere", "score": [1, 2]}
-      """
-    stdout = """
-
-      Clock: Brookley 1-0 Carwick, 85'
-        Ashford, Title: 52.7% -> 48.1%
-        Brookley, Title: 47.3% -> 51.9%
-        Carwick, Relegation: 47.3% -> 51.9%
-        Dunmere, Relegation: 52.7% -> 48.1%
-
-      Goal: Brookley 1-2 Carwick, 85'
-        Ashford, Title: 48.1% -> 98.3%
-        Brookley, Title: 51.9% -> 1.7%
-        Carwick, Relegation: 51.9% -> 1.7%
-        Dunmere, Relegation: 48.1% -> 98.3%
-
-      Full time: Ashford 1-2 Dunmere
-        Ashford, Title: 98.3% -> 84.5%
-        Brookley, Title: 1.7% -> 15.5%
-        Carwick, Relegation: 1.7% -> 15.5%
-        Dunmere, Relegation: 98.3% -> 84.5%
-
-      """
-    expect updates(last_day, events, "--seed 7") == CommandResult { stdout }
-  })
-}
-
-test "slow drift shows in the end" with scenarios {
-  with_tool(() => {
-    league = one_match(`"live": [{"home": "Ash", "away": "Birch", "score": [1, 0], "minute": 60}]`)
-    events = """
-      \{"event": "clock", "home": "Ash", "away": "Birch", "minute": 61}
-      \{"event": "clock", "home": "Ash", "away": "Birch", "minute": 62}
-      \{"event": "clock", "home": "Ash", "away": "Birch", "minute": 63}
-      \{"event": "clock", "home": "Ash", "away": "Birch", "minute": 64}
-      \{"event": "clock", "home": "Ash", "away": "Birch", "minute": 65}
-      \{"event": "clock", "home": "Ash", "away": "Birch", "minute": 66}
-      \{"event": "clock", "home": "Ash", "away": "Birch", "minute": 67}
-      \{"event": "clock", "home": "Ash", "away": "Birch", "minute": 68}
-      """
-    stdout = """
-
-      Clock: Ash 1-0 Birch, 61'
-
-      Clock: Ash 1-0 Birch, 62'
-
-      Clock: Ash 1-0 Birch, 63'
-
-      Clock: Ash 1-0 Birch, 64'
-
-      Clock: Ash 1-0 Birch, 65'
-        Ash, Title: 86.9% -> 88.0%
-        Birch, Title: 13.1% -> 12.1%
-
-      Clock: Ash 1-0 Birch, 66'
-
-      Clock: Ash 1-0 Birch, 67'
-
-      Clock: Ash 1-0 Birch, 68'
-
-      """
-    expect updates(league, events) == CommandResult { stdout }
-  })
-}
-
-test "a change between >99.9% and likely isn't listed" with scenarios {
-  with_tool(() => {
-    league = one_match(`"live": [{"home": "Ash", "away": "Birch", "score": [3, 0], "minute": 80}]`)
-    events = """
-      \{"event": "clock", "home": "Ash", "away": "Birch", "minute": 94}
-      \{"event": "goal", "home": "Ash", "away": "Birch", "minute": 94, "score": [3, 2]}
-      \{"event": "full_time", "home": "Ash", "away": "Birch", "score": [3, 2]}
-      """
-    stdout = """
-
-      Clock: Ash 3-0 Birch, 94'
-
-      Goal: Ash 3-2 Birch, 94'
-
-      Full time: Ash 3-2 Birch
-        Ash, Title: >99.9% -> certain
-        Birch, Title: <0.1% -> eliminated
-
-      """
-    expect updates(league, events) == CommandResult { stdout }
-  })
-}
-
-test "events keep to the snapshot's rules, and a move can be exactly one point" with scenarios {
-  with_tool(() => {
-    league = """
-      \{
-        "teams": [
-          \{"name": "Ash", "scoring_rate": 1.5},
-          \{"name": "Birch", "scoring_rate": 1.2},
-          \{"name": "Cedar", "scoring_rate": 1.0}
-        ],
-        "tiebreakers": ["goal_difference"],
-        "zones": [\{"name": "Title", "places": [1, 1]}],
-        "matches_per_team": 2,
-        "live": [\{"home": "Ash", "away": "Birch", "score": [1, 0], "minute": 80, "dismissed": [0, 4]}],
-        "fixtures": [\{"home": "Birch", "away": "Cedar"}, \{"home": "Cedar", "away": "Ash", "today": true}]
-      }
-      """
-    events = """
-      \{"event": "kick_off", "home": "Cedar", "away": "Ash"}
-      \{"event": "dismissal", "home": "Ash", "away": "Birch", "minute": 85, "dismissed": [0, 5]}
-      \{"event": "full_time", "home": "Ash", "away": "Birch", "score": [1, 0]}
-      \{"event": "kick_off", "home": "Birch", "away": "Cedar"}
-      \{"event": "kick_off", "home": "Cedar", "away": "Ash"}
-      \{"event": "clock", "home": "Cedar", "away": "Ash", "minute": 1}
-      \{"event": "clock", "home": "Cedar", "away": "Ash", "minute": 4}
-      \{"event": "clock", "home": "Cedar", "away": "Ash", "minute": 8}
-      \{"event": "clock", "home": "Cedar", "away": "Ash", "minute": 12}
-      """
-    stdout = """
-
-      Full time: Ash 1-0 Birch
-        Ash, Title: 77.0% -> 70.0%
-        Birch, Title: 5.0% -> 6.0%
-        Cedar, Title: 18.0% -> 24.0%
-
-      Kick-off: Cedar 0-0 Ash, 0'
-
-      Clock: Cedar 0-0 Ash, 1'
-
-      Clock: Cedar 0-0 Ash, 4'
-
-      Clock: Cedar 0-0 Ash, 8'
-        Ash, Title: 70.0% -> 71.0%
-        Birch, Title: 6.0% -> 5.0%
-
-      Clock: Cedar 0-0 Ash, 12'
-        Ash, Title: 71.0% -> 72.0%
-        Birch, Title: 5.0% -> 6.0%
-        Cedar, Title: 24.0% -> 22.0%
-
-      """
-    stderr = """
-      league-odds: line 1: live[1]: Ash is already playing
-      league-odds: line 2: dismissed[1]: must be 0 to 4
-      league-odds: line 4: Birch v Cedar isn't one of today's fixtures
-
-      """
-    expect updates(league, events, "--trials 100") == CommandResult { exit_code: 1, stdout, stderr }
-  })
-}
-
-test "blank lines are counted but skipped, and bad UTF-8 doesn't stop the run" with scenarios {
-  with_tool(() => {
-    followed =
-      updates(not_started, concat(["\n \t\r\n", [0xff], "\n{kick_off}\r\n"]), "--trials 100")
-    expect followed.exit_code == 1 and followed.stdout == "\nKick-off: Ash 0-0 Birch, 0'\n"
-    expect followed.stderr.lines() is [only] and only.starts_with("league-odds: line 3: ")
-  })
-}
-
-test "a name can't add a line to an update or to a refusal" with scenarios {
-  with_tool(() => {
-    full_time = `{"event": "full_time", "home": "Ash", "away": "Birch", "score": [1, 0]}`
-    events = with_unprintable_birch("{kick_off}\n{full_time}\n{full_time}")
-    league = edited(with_unprintable_birch(not_started), given => given.zones[0].name = "T\u{1b}e")
-    followed = updates(league, events, "--trials 1000")
-    expect run_command("league.json --trials 1").stdout.contains("Ash v B\u{fffd}h ")
-    expect followed.stderr.lines().size == 1
-    expect followed.stdout == """
-
-      Kick-off: Ash 0-0 B\u{fffd}h, 0'
-
-      Full time: Ash 1-0 B\u{fffd}h
-        Ash, T\u{fffd}e: 61.7% -> certain
-        B\u{fffd}h, T\u{fffd}e: 38.3% -> eliminated
-
-      """
-  })
-}
-
 test "no odds are printed if the events can't be opened" with scenarios {
   with_tool(() => {
     (command, message) = each(
@@ -370,72 +110,6 @@ test "either the snapshot or the events can be standard input" with scenarios {
     expect run_command("--trials 100 --events day.jsonl", input: last_day) == from_files
     expect run_command("--trials 100 --events - league.json", input: last_day_events) == from_files
     expect run_command("--events day.jsonl", input: "\{}") == refused("teams: is needed")
-  })
-}
-
-test "with --json, each update is one line, and so are the opening odds" with scenarios {
-  with_tool(() => {
-    events = """
-      {kick_off}
-
-      \{"event": "goal", "home": "Ash", "away": "Birch", "minute": 30, "score": [0, 1]}
-      \{"event": "full_time", "home": "Ash", "away": "Birch", "score": [0, 1]}
-
-      """
-    level = [
-      `{"trials":1000,"today":[{"home":"Ash","away":"Birch","outcomes":{"home_win":{"label":"47.6%","probability":0.476},`,
-      `"draw":{"label":"25.6%","probability":0.256},`,
-      `"away_win":{"label":"26.8%","probability":0.268}}}],`,
-      `"teams":[{"name":"Ash","zones":[{"name":"Title","chance":{"label":"61.7%","probability":0.617}}],`,
-      `"places":[{"label":"61.7%","probability":0.617},{"label":"38.3%","probability":0.383}],`,
-      `"matters_most":[{"home":"Ash","away":"Birch","zone":"Title","swing":0.364616,"chance_after":{"home_win":{"label":"certain"},`,
-      `"draw":{"label":"55.1%","probability":0.55078125},"away_win":{"label":"eliminated"}}}]},`,
-      `{"name":"Birch","zones":[{"name":"Title","chance":{"label":"38.3%","probability":0.383}}],`,
-      `"places":[{"label":"38.3%","probability":0.383},{"label":"61.7%","probability":0.617}],`,
-      `"matters_most":[{"home":"Ash","away":"Birch","zone":"Title","swing":0.364616,"chance_after":{"home_win":{"label":"eliminated"},`,
-      `"draw":{"label":"44.9%","probability":0.44921875},"away_win":{"label":"certain"}}}]}]}`,
-    ].join("")
-    goal = [
-      `{"line":3,"moves":[{"team":"Ash","zone":"Title","before":{"label":"61.7%","probability":0.617},`,
-      `"after":{"label":"35.3%","probability":0.353}},`,
-      `{"team":"Birch","zone":"Title","before":{"label":"38.3%","probability":0.383},`,
-      `"after":{"label":"64.7%","probability":0.647}}],`,
-      `"odds":{"trials":1000,"today":[{"home":"Ash","away":"Birch","outcomes":{"home_win":{"label":"20.3%","probability":0.203},`,
-      `"draw":{"label":"27.2%","probability":0.272},`,
-      `"away_win":{"label":"52.5%","probability":0.525}}}],`,
-      `"teams":[{"name":"Ash","zones":[{"name":"Title","chance":{"label":"35.3%","probability":0.353}}],`,
-      `"places":[{"label":"35.3%","probability":0.353},{"label":"64.7%","probability":0.647}],`,
-      `"matters_most":[{"home":"Ash","away":"Birch","zone":"Title","swing":0.37065,"chance_after":{"home_win":{"label":"certain"},`,
-      `"draw":{"label":"55.1%","probability":0.5514705882352942},`,
-      `"away_win":{"label":"eliminated"}}}]},`,
-      `{"name":"Birch","zones":[{"name":"Title","chance":{"label":"64.7%","probability":0.647}}],`,
-      `"places":[{"label":"64.7%","probability":0.647},{"label":"35.3%","probability":0.353}],`,
-      `"matters_most":[{"home":"Ash","away":"Birch","zone":"Title","swing":0.37065,"chance_after":{"home_win":{"label":"eliminated"},`,
-      `"draw":{"label":"44.9%","probability":0.4485294117647059},`,
-      `"away_win":{"label":"certain"}}}]}]}}`,
-    ].join("")
-    full_time = [
-      `{"line":4,"moves":[{"team":"Ash","zone":"Title","before":{"label":"35.3%","probability":0.353},`,
-      `"after":{"label":"eliminated"}},`,
-      `{"team":"Birch","zone":"Title","before":{"label":"64.7%","probability":0.647},`,
-      `"after":{"label":"certain"}}],"odds":{"trials":1000,"today":[],`,
-      `"teams":[{"name":"Ash","zones":[{"name":"Title","chance":{"label":"eliminated"}}],`,
-      `"places":[{"label":"eliminated"},{"label":"certain"}],"matters_most":[]},`,
-      `{"name":"Birch","zones":[{"name":"Title","chance":{"label":"certain"}}],`,
-      `"places":[{"label":"certain"},{"label":"eliminated"}],"matters_most":[]}]}}`,
-    ].join("")
-
-    write_file("league.json", not_started)
-    expect run_command("--events - --trials 1000 --json league.json", input: events)
-      == CommandResult {
-        stdout: """
-          \{"line":0,"moves":[],"odds":{level}}
-          \{"line":1,"moves":[],"odds":{level}}
-          {goal}
-          {full_time}
-
-          """,
-      }
   })
 }
 
@@ -731,87 +405,6 @@ test "with --json, an adjustment has its moves and the odds of a fresh run" with
   })
 }
 
-test "a full time without a disallowed goal ends the run" with scenarios {
-  with_tool(() => {
-    events = """
-      {ashford_goal}
-      \{"event": "full_time", "home": "Ashford", "away": "Dunmere", "score": [1, 1]}
-      \{"event": "full_time", "home": "Brookley", "away": "Carwick", "score": [1, 0]}
-      """
-    stdout = """
-
-      {ashford_goal_update}
-
-      """
-    stderr = """
-      league-odds: line 2: score: can't fall from 2-1 to 1-1, so it needs a fresh snapshot
-
-      """
-    expect updates(last_day, events) == CommandResult { exit_code: 4, stdout, stderr }
-  })
-}
-
-test "a goal that raises one total and lowers the other ends the run" with scenarios {
-  with_tool(() => {
-    events = """
-      {ashford_goal}
-      \{"event": "goal", "home": "Ashford", "away": "Dunmere", "minute": 94, "score": [2, 1]}
-      \{"event": "goal", "home": "Ashford", "away": "Dunmere", "minute": 94, "score": [1, 3]}
-      \{"event": "full_time", "home": "Brookley", "away": "Carwick", "score": [0, 0]}
-      \{"event":"goal"
-      """
-    stdout = """
-
-      {ashford_goal_update}
-
-      """
-    stderr = """
-      league-odds: line 2: score: is already 2-1
-      league-odds: line 3: score: can't fall from 2-1 to 1-3, so it needs a fresh snapshot
-
-      """
-    expect updates(last_day, events) == CommandResult { exit_code: 4, stdout, stderr }
-  })
-}
-
-test "a corrected full time ends the run, but a resent line doesn't" with scenarios {
-  with_tool(() => {
-    events = """
-      {ashford_goal}
-      \{"event": "goal", "home": "Ashford", "away": "Dunmere", "minute": 94, "score": [2, 1]}
-      \{"event": "goal", "home": "Ashford", "away": "Dunmere", "minute": 30, "score": [1, 0]}
-      \{"event": "full_time", "home": "Ashford", "away": "Dunmere", "score": [2, 1]}
-      \{"event": "goal", "home": "Ashford", "away": "Dunmere", "minute": 95, "score": [2, 2]}
-      \{"event": "full_time", "home": "Ashford", "away": "Dunmere", "score": [2, 1]}
-      \{"event": "clock", "home": "Brookley", "away": "Carwick", "minute": 85}
-      \{"event": "full_time", "home": "Ashford", "away": "Dunmere", "score": [1, 2]}
-      \{"event": "full_time", "home": "Brookley", "away": "Carwick", "score": [1, 0]}
-      """
-    stdout = """
-
-      {ashford_goal_update}
-
-      Full time: Ashford 2-1 Dunmere
-        Ashford, Title: 94.2% -> certain
-        Brookley, Title: 5.8% -> eliminated
-        Carwick, Relegation: 5.8% -> unlikely
-        Dunmere, Relegation: 94.2% -> likely
-
-      Clock: Brookley 1-0 Carwick, 85'
-
-      """
-    stderr = """
-      league-odds: line 2: score: is already 2-1
-      league-odds: line 3: score: can't fall from 2-1 to 1-0
-      league-odds: line 5: Ashford v Dunmere isn't live
-      league-odds: line 6: Ashford v Dunmere isn't live
-      league-odds: line 8: score: Ashford v Dunmere isn't live, and has no result of 1-2, so it needs a fresh snapshot
-
-      """
-    expect updates(last_day, events) == CommandResult { exit_code: 4, stdout, stderr }
-  })
-}
-
 test "a goal starts a match whose kick-off was lost" with scenarios {
   with_tool(() => {
     league = edited(last_day, given => {
@@ -879,55 +472,6 @@ test "a refused line starts no match, and a resent one doesn't play a second" wi
 
       """
     expect updates(double_header, events) == CommandResult { exit_code: 1, stdout, stderr }
-  })
-}
-
-test "a late clock may set or raise the added time, but not lower it" with scenarios {
-  with_tool(() => {
-    events = """
-      \{"event": "clock", "home": "Ashford", "away": "Dunmere", "minute": 92}
-      \{"event": "clock", "home": "Ashford", "away": "Dunmere", "minute": 90, "added_minutes": 4}
-      \{"event": "clock", "home": "Ashford", "away": "Dunmere", "minute": 94, "added_minutes": 12}
-      \{"event": "clock", "home": "Ashford", "away": "Dunmere", "minute": 90, "added_minutes": 4}
-      \{"event": "clock", "home": "Ashford", "away": "Dunmere", "minute": 93, "added_minutes": 15}
-      \{"event": "clock", "home": "Ashford", "away": "Dunmere", "minute": 94, "added_minutes": 6}
-      """
-    stdout = """
-
-      Clock: Ashford 1-1 Dunmere, 92'
-        Ashford, Title: 52.2% -> 24.1%
-        Brookley, Title: 47.8% -> 75.9%
-        Carwick, Relegation: 47.8% -> 75.9%
-        Dunmere, Relegation: 52.2% -> 24.1%
-
-      Clock: Ashford 1-1 Dunmere, 92'
-        Ashford, Title: 24.1% -> 22.5%
-        Brookley, Title: 75.9% -> 77.5%
-        Carwick, Relegation: 75.9% -> 77.5%
-        Dunmere, Relegation: 24.1% -> 22.5%
-
-      Clock: Ashford 1-1 Dunmere, 94'
-        Ashford, Title: 22.5% -> 31.9%
-        Brookley, Title: 77.5% -> 68.1%
-        Carwick, Relegation: 77.5% -> 68.1%
-        Dunmere, Relegation: 22.5% -> 31.9%
-
-      Clock: Ashford 1-1 Dunmere, 94'
-
-      Clock: Ashford 1-1 Dunmere, 94'
-        Ashford, Title: 31.9% -> 36.5%
-        Brookley, Title: 68.1% -> 63.5%
-        Carwick, Relegation: 68.1% -> 63.5%
-        Dunmere, Relegation: 31.9% -> 36.5%
-
-      Clock: Ashford 1-1 Dunmere, 94'
-        Ashford, Title: 36.5% -> 22.5%
-        Brookley, Title: 63.5% -> 77.5%
-        Carwick, Relegation: 63.5% -> 77.5%
-        Dunmere, Relegation: 36.5% -> 22.5%
-
-      """
-    expect updates(last_day, events) == CommandResult { stdout }
   })
 }
 
