@@ -1,6 +1,6 @@
 // The leagues that the end-to-end tests run on, and the events that several of them send.
 import json
-import ../snapshot { Snapshot }
+import ../snapshot { ResultEntry, Snapshot }
 
 // Returns the league's JSON after a change to its fields.
 pub fn edited(league: [u8], change: fn(edit Snapshot)) -> Text {
@@ -116,6 +116,31 @@ pub const double_header = edited(not_started, given => {
   given.matches_per_team = 2
   given.fixtures.push(given.fixtures[0])
 })
+
+// Ash has beaten Birch, and they meet again today.
+pub const rematch = edited(not_started, given => {
+  given.matches_per_team = 2
+  given.results.push(ResultEntry { home: "Ash", away: "Birch", score: (1, 0) })
+})
+
+// Ash is in added time against Birch, and then plays Cedar.
+pub const back_to_back = """
+  \{
+    "teams": [
+      \{"name": "Ash", "scoring_rate": 1.5},
+      \{"name": "Birch", "scoring_rate": 1.2},
+      \{"name": "Cedar", "scoring_rate": 1.0}
+    ],
+    "tiebreakers": ["goal_difference"],
+    "zones": [\{"name": "Title", "places": [1, 1]}],
+    "matches_per_team": 2,
+    "results": [\{"home": "Birch", "away": "Cedar", "score": [1, 1]}],
+    "live": [
+      \{"home": "Ash", "away": "Birch", "score": [1, 1], "minute": 91, "added_minutes": 9, "dismissed": [0, 1]}
+    ],
+    "fixtures": [\{"home": "Cedar", "away": "Ash", "today": true}]
+  }
+  """
 
 // Renames Birch, in a league or its events, to a name with a line break and a direction mark.
 pub fn with_unprintable_birch(source: Str) -> Text { source.replace("Birch", `B\n\u200eh`) }

@@ -2,7 +2,7 @@
 import server/scenarios { CommandResult }
 import ../main { updates, with_tool }
 import ../snapshot { FixtureEntry }
-import ./leagues { double_header, edited, last_day }
+import ./leagues { back_to_back, double_header, edited, last_day, rematch }
 
 test "a goal starts a match whose kick-off was lost" with scenarios {
   with_tool(() => {
@@ -71,5 +71,58 @@ test "a refused line starts no match, and a resent one doesn't play a second" wi
 
       """
     expect updates(double_header, events) == CommandResult { exit_code: 1, stdout, stderr }
+  })
+}
+
+test "a result in the snapshot doesn't stop an event from starting the next match" with scenarios {
+  with_tool(() => {
+    events = """
+      \{"event": "dismissal", "home": "Ash", "away": "Birch", "minute": 15, "dismissed": [1, 0]}
+      \{"event": "full_time", "home": "Ash", "away": "Birch", "score": [0, 2]}
+      """
+    stdout = """
+
+      Dismissal: Ash 0-0 Birch, 15'
+        Ash, Title: 84.1% -> 73.7%
+        Birch, Title: 15.9% -> 26.3%
+
+      Full time: Ash 0-2 Birch
+        Ash, Title: 73.7% -> unlikely
+        Birch, Title: 26.3% -> likely
+
+      """
+    expect updates(rematch, events) == CommandResult { stdout }
+  })
+}
+
+test "a full time that can't start its match is refused, and the run goes on" with scenarios {
+  with_tool(() => {
+    events = """
+      \{"event": "clock", "home": "Ash", "away": "Birch", "minute": 90, "added_minutes": 2}
+      \{"event": "dismissal", "home": "Ash", "away": "Birch", "minute": 92, "dismissed": [1, 0]}
+      \{"event": "full_time", "home": "Cedar", "away": "Ash", "score": [2, 0]}
+      \{"event": "full_time", "home": "Ash", "away": "Birch", "score": [2, 1]}
+      \{"event": "full_time", "home": "Cedar", "away": "Ash", "score": [2, 0]}
+      """
+    stdout = """
+
+      Clock: Ash 1-1 Birch, 91'
+
+      Full time: Ash 2-1 Birch
+        Ash, Title: 50.9% -> 70.4%
+        Birch, Title: 12.0% -> eliminated
+        Cedar, Title: 37.1% -> 29.6%
+
+      Full time: Cedar 2-0 Ash
+        Ash, Title: 70.4% -> eliminated
+        Cedar, Title: 29.6% -> certain
+
+      """
+    stderr = """
+      league-odds: line 2: dismissed: can't fall from 0-1 to 1-0
+      league-odds: line 3: live[1]: Ash is already playing
+
+      """
+    expect updates(back_to_back, events) == CommandResult { exit_code: 1, stdout, stderr }
   })
 }

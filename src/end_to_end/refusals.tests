@@ -1,7 +1,9 @@
 // Lines that are refused, and which of them end the run. Adjustments have their own file.
 import server/scenarios { CommandResult }
 import ../main { updates, with_tool }
-import ./leagues { ashford_goal, ashford_goal_update, kick_off, last_day, not_started }
+import ./leagues {
+  ashford_goal, ashford_goal_update, back_to_back, kick_off, last_day, not_started,
+}
 
 test "a refused line gets its number and reason, and the run goes on" with scenarios {
   with_tool(() => {
@@ -191,5 +193,21 @@ test "a corrected full time ends the run, but a resent line doesn't" with scenar
 
       """
     expect updates(last_day, events) == CommandResult { exit_code: 4, stdout, stderr }
+  })
+}
+
+test "a full time that corrects one of the snapshot's results ends the run" with scenarios {
+  with_tool(() => {
+    events = """
+      \{"event": "full_time", "home": "Birch", "away": "Cedar", "score": [1, 1]}
+      \{"event": "full_time", "home": "Birch", "away": "Cedar", "score": [2, 1]}
+      \{"event": "full_time", "home": "Ash", "away": "Birch", "score": [2, 1]}
+      """
+    stderr = """
+      league-odds: line 1: Birch v Cedar isn't live
+      league-odds: line 2: score: Birch v Cedar isn't live, and has no result of 2-1, so it needs a fresh snapshot
+
+      """
+    expect updates(back_to_back, events) == CommandResult { exit_code: 4, stderr }
   })
 }

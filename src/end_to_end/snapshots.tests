@@ -1,36 +1,9 @@
-// Which snapshots get odds, and what their fields do to them.
+// Snapshots that are refused, and so get no odds.
 import json
-import server/scenarios { CommandResult, run_command }
-import ../main { legend, refused, with_tool }
-import ../snapshot { FixtureEntry, LiveEntry }
-import ./leagues { edited, last_day, two_down, uneven_season }
-
-test "teams needn't all play as many matches" with scenarios {
-  with_tool(() => {
-    expect run_command("", input: uneven_season) == CommandResult {
-      stdout: """
-        Table, with live scores as they stand
-           Team   P  GD  Pts       Title
-        1  Ash    3  +2    6      likely
-        2  Birch  3   0    6    unlikely
-        3  Cedar  2  -2    0  eliminated
-
-        Ash
-          1st likely  2nd unlikely  3rd eliminated
-
-        Birch
-          1st unlikely  2nd likely  3rd eliminated
-
-        Cedar
-          1st-2nd eliminated  3rd certain
-
-        From 20,000 trials.
-        {legend}
-
-        """,
-    }
-  })
-}
+import server/scenarios { run_command }
+import ../main { refused, with_tool }
+import ../snapshot { FixtureEntry, LiveEntry, ZoneEntry }
+import ./leagues { edited, last_day, rematch, two_down, uneven_season }
 
 test "the first team with the wrong number of matches is named" with scenarios {
   with_tool(() => {
@@ -76,5 +49,13 @@ test "a zone's name can't be blank or repeat another's" with scenarios {
     })
 
     expect run_command("", input: league) == refused(message)
+  })
+}
+
+test "a zone can't go past the last place" with scenarios {
+  with_tool(() => {
+    down = ZoneEntry { name: "Down", places: (2, 3) }
+    expect run_command("", input: edited(rematch, given => given.zones.push(down)))
+      == refused("zones[1].places: must be a first and a last place, in that order, from 1 to 2")
   })
 }
