@@ -1,3 +1,5 @@
+import ./sample_lines { adjustment, line }
+
 const sample = """
   \{
     "teams": [
@@ -20,11 +22,6 @@ const sample = """
   """
 
 fn opening() -> Snapshot { snapshot.decode<Snapshot>(sample) }
-
-fn line(event: Str, fields: Str, home: Str = "Ash", away: Str = "Birch") -> Text {
-  rest = if fields.is_empty() { "" } else { ", {fields}" }
-  "\{\"event\": \"{event}\", \"home\": \"{home}\", \"away\": \"{away}\"{rest}}"
-}
 
 fn after(lines: [Text]) -> Snapshot {
   var state = opening()
@@ -131,10 +128,6 @@ test "an event has just its own fields, with values that a snapshot could have" 
 test "the reason for an extra field has no line number of its own" {
   expect refusal(line("kick_off", `"minute": 0`, "Elm", "Fir"))
     == "minute: the name at column 53 isn't allowed here"
-}
-
-fn adjustment(team: Str, total: Str) -> Text {
-  "\{\"event\": \"adjustment\", \"team\": \"{team}\", \"points_adjustment\": {total}}"
 }
 
 test "an adjustment replaces its team's total, and changes nothing else" {

@@ -1,8 +1,8 @@
-import json
 import random { Rng }
 import ./forecast { Forecast }
 import ./league { Places }
-import ./samples { league_of }
+import ./sample_lines { adjustment, line }
+import ./samples { league_of, random_pair }
 import ./snapshot { FixtureEntry, Invalid, LiveEntry, ResultEntry, ZoneEntry }
 
 // A league in which every match is still to be played today.
@@ -27,48 +27,40 @@ test "an event that would make a refused snapshot changes nothing" {
   var opening = all_today(3, [(0, 1), (2, 0)])
   opening.teams[0].scoring_rate = 70.0
   var day = MatchDay.new(opening)
-  _ = day.follow(`{"event": "kick_off", "home": "A", "away": "B"}`)
+  _ = day.follow(line("kick_off", "", "A", "B"))
   before = copy day
-  expect day.follow(`{"event": "kick_off", "home": "C", "away": "A"}`) fails Invalid {
+  expect day.follow(line("kick_off", "", "C", "A")) fails Invalid {
     reason: "A is already playing",
     ..,
   }
 
-  expect day.follow(
-    `{"event": "dismissal", "home": "A", "away": "B", "minute": 9, "dismissed": [0, 1]}`
-  ) fails Invalid { path: "teams[0].scoring_rate", .. }
+  expect day.follow(line("dismissal", `"minute": 9, "dismissed": [0, 1]`, "A", "B")) fails Invalid {
+    path: "teams[0].scoring_rate",
+    ..,
+  }
+
   expect day == before
 }
 
 test "no event starts a match for a team that's already playing" {
   var day = MatchDay.new(all_today(3, [(0, 1), (2, 0)]))
-  _ = day.follow(`{"event": "clock", "home": "A", "away": "B", "minute": 9}`)
+  _ = day.follow(line("clock", `"minute": 9`, "A", "B"))
   before = copy day
-  line = each(
-    `{"event": "clock", "home": "C", "away": "A", "minute": 9}`,
-    `{"event": "full_time", "home": "C", "away": "A", "score": [1, 0]}`,
-  )
+  second_match =
+    each(line("clock", `"minute": 9`, "C", "A"), line("full_time", `"score": [1, 0]`, "C", "A"))
 
-  expect day.follow(line) fails Invalid { reason: "A is already playing", .. }
+  expect day.follow(second_match) fails Invalid { reason: "A is already playing", .. }
   expect day == before
-}
-
-fn adjustment(team: Str, total: Int) -> Text {
-  json.object()
-    .put("event", "adjustment")
-    .put("team", team)
-    .put("points_adjustment", total)
-    .finish()
 }
 
 test "an adjustment is refused from the point at which it would undo a label" {
   var day = MatchDay.new(all_today(2, [(0, 1)]))
-  _ = day.follow(adjustment("A", 5))
-  _ = day.follow(adjustment("A", 4))
+  _ = day.follow(adjustment("A", "5"))
+  _ = day.follow(adjustment("A", "4"))
   before = copy day
 
   // B could now draw level, by winning.
-  expect day.follow(each(adjustment("A", 3), adjustment("B", 1))) fails Contradiction {
+  expect day.follow(each(adjustment("A", "3"), adjustment("B", "1"))) fails Contradiction {
     reason: "would undo A's elimination from place 2",
     ..,
   }
@@ -81,7 +73,7 @@ test "an adjustment can't undo another team's label, even for a place that's in 
   opening.zones = []
   opening.teams[2].points_adjustment = 10
   var day = MatchDay.new(opening)
-  expect day.follow(adjustment("C", 9)) fails Contradiction {
+  expect day.follow(adjustment("C", "9")) fails Contradiction {
     reason: "would undo A's elimination from place 1",
     ..,
   }
@@ -102,14 +94,13 @@ data Sent {
 }
 
 fn Sent.line(self) -> Text {
-  if @kind is :adjustment { return adjustment(@home.lower_ascii(), @points) }
-  var line =
-    json.object().put("event", @kind.name).put("home", @home.lower_ascii()).put("away", @away)
-  if @kind is :clock | :goal | :dismissal { line = line.put("minute", @minute) }
-  if @kind is :clock and @added is some(added) { line = line.put("added_minutes", added) }
-  if @kind is :goal | :full_time { line = line.put("score", @totals) }
-  if @kind is :dismissal { line = line.put("dismissed", @totals) }
-  line.finish()
+  if @kind is :adjustment { return adjustment(@home.lower_ascii(), "{@points}") }
+  var fields = List<Text>()
+  if @kind is :clock | :goal | :dismissal { fields.push("\"minute\": {@minute}") }
+  if @kind is :clock and @added is some(added) { fields.push("\"added_minutes\": {added}") }
+  if @kind is :goal | :full_time { fields.push("\"score\": [{@totals.0}, {@totals.1}]") }
+  if @kind is :dismissal { fields.push("\"dismissed\": [{@totals.0}, {@totals.1}]") }
+  line(@kind.name, fields.join(", "), @home.lower_ascii(), @away)
 }
 
 // Whether the event has to start its match. `ended` has the sides whose match this run has ended.
@@ -194,14 +185,8 @@ fn needs_fresh_snapshot(given: Snapshot, sent: Sent) -> Bool {
 
 fn random_opening(edit rng: Rng) -> Snapshot {
   team_count = rng.between(2, 6)
-  var opening = all_today(
-    u8(team_count),
-    List.filled_by(rng.between(1, 8), _ => {
-      home = rng.below(team_count)
-      (home, (home + rng.between(1, team_count - 1)) % team_count)
-    }),
-  )
-
+  pairs = List.filled_by(rng.between(1, 8), _ => random_pair(team_count, edit rng))
+  var opening = all_today(u8(team_count), pairs)
   opening.points = samples.random_league(u32(rng.below(1000))).points
   for edit team in opening.teams { team.points_adjustment = i32(rng.between(-4, 2)) }
   for edit game in opening.fixtures { game.today = rng.chance(0.8) }
@@ -274,8 +259,8 @@ test "after any events, the league is that of a snapshot that was edited by hand
 
 fn MatchDay.with_lines(self, lines: [Text]) -> MatchDay? {
   var day = copy self
-  for line in lines {
-    _ = day.follow(line) catch _ { return none }
+  for text in lines {
+    _ = day.follow(text) catch _ { return none }
   }
 
   day

@@ -1,5 +1,5 @@
 // Small leagues and results for tests to share.
-import random
+import random { Rng }
 import ./league {
   League, Match, Places, Points, Progress, Result, Score, Team, TeamId, Tiebreaker, Zone,
 }
@@ -28,6 +28,17 @@ pub fn live(home: TeamId, home_goals: Size, away_goals: Size, away: TeamId, minu
 
 pub fn fixture(home: TeamId, away: TeamId) -> Match { Match { home, away, state: :scheduled } }
 
+// Any other team. Counting on from this one, and around, can't come back to it.
+pub fn random_opponent(team: Int, team_count: Int, edit rng: Rng) -> Int {
+  (team + rng.between(1, team_count - 1)) % team_count
+}
+
+// A home team and a different away team.
+pub fn random_pair(team_count: Int, edit rng: Rng) -> (Int, Int) {
+  home = rng.below(team_count)
+  (home, random_opponent(home, team_count, edit rng))
+}
+
 // Two to five teams, with their own points, adjustments and tiebreakers, and matches in any state.
 pub fn random_league(seed: u32) -> League {
   var rng = random.new(seed)
@@ -46,8 +57,7 @@ pub fn random_league(seed: u32) -> League {
 
   open_count = rng.below(5)
   for at in 0..open_count + rng.below(8) {
-    home = rng.below(team_count)
-    away = (home + rng.between(1, team_count - 1)) % team_count
+    (home, away) = random_pair(team_count, edit rng)
     league.matches.push(match rng.below(3) {
       _ if at >= open_count => finished(home, rng.below(3), rng.below(3), away)
       0 => live(home, rng.below(4), rng.below(4), away, u8(rng.below(100)))

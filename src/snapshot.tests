@@ -1,4 +1,5 @@
 import random
+import ./samples { random_pair }
 
 const sample = """
   \{
@@ -127,8 +128,7 @@ test "any whole season is read, and refused after any one slip" (seed: u32, slip
   var rng = random.new(seed)
   var season = List.filled(rng.between(2, 5), 0), pairs = List<(Int, Int)>()
   for _ in 0..rng.between(1, 8) {
-    home = rng.below(season.size)
-    away = (home + rng.between(1, season.size - 1)) % season.size
+    (home, away) = random_pair(season.size, edit rng)
     pairs.push((home, away))
     for team in [home, away] { season[team] += 1 }
   }

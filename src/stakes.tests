@@ -183,7 +183,7 @@ fn league_with_one_match_left(seed: u32) -> League {
 
   league.teams[outsider].points_adjustment = -10
   home = rng.below(outsider)
-  away = (home + rng.between(1, outsider)) % league.teams.size
+  away = samples.random_opponent(home, league.teams.size, edit rng)
   league.matches.push(
     if rng.chance(0.8) {
       live(home, rng.below(5), rng.below(5), away, u8(rng.below(95)))
