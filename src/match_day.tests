@@ -1,9 +1,8 @@
 import random { Rng }
-import ./forecast { Forecast }
-import ./league { Places }
+import ./event_model { Model, Pairing, Sent, settled_labels }
 import ./sample_lines { adjustment, line }
 import ./samples { league_of, random_pair }
-import ./snapshot { FixtureEntry, Invalid, LiveEntry, ResultEntry, ZoneEntry }
+import ./snapshot { FixtureEntry, Invalid, ZoneEntry }
 
 // A league in which every match is still to be played today.
 fn all_today(team_count: u8, pairs: [(Int, Int)]) -> Snapshot {
@@ -79,110 +78,6 @@ test "an adjustment can't undo another team's label, even for a place that's in 
   }
 }
 
-type Kind = kick_off | clock | goal | dismissal | full_time | adjustment
-
-// An event for the model. `totals` is its score or its dismissals. An adjustment gives `points` to
-// the home team.
-data Sent {
-  kind: Kind,
-  home: Text,
-  away: Text,
-  minute: u8,
-  added: u8?,
-  totals: (Int, Int),
-  points: i32,
-}
-
-fn Sent.line(self) -> Text {
-  if @kind is :adjustment { return adjustment(@home.lower_ascii(), "{@points}") }
-  var fields = List<Text>()
-  if @kind is :clock | :goal | :dismissal { fields.push("\"minute\": {@minute}") }
-  if @kind is :clock and @added is some(added) { fields.push("\"added_minutes\": {added}") }
-  if @kind is :goal | :full_time { fields.push("\"score\": [{@totals.0}, {@totals.1}]") }
-  if @kind is :dismissal { fields.push("\"dismissed\": [{@totals.0}, {@totals.1}]") }
-  line(@kind.name, fields.join(", "), @home.lower_ascii(), @away)
-}
-
-// Whether the event has to start its match. `ended` has the sides whose match this run has ended.
-fn lacks_kick_off(given: Snapshot, sent: Sent, ended: Set<(Text, Text)>) -> Bool {
-  (home, away) = (sent.home, sent.away)
-  sent.kind is :clock | :goal | :dismissal | :full_time
-    and given.fixtures.has(FixtureEntry { home, away, today: true })
-    and not given.live.any(game => game.home == home and game.away == away)
-    and not ended.has((home, away))
-}
-
-// A plain model of a provider who edits the snapshot by hand. It's none if the event is refused.
-fn edited_by_hand(take given: Snapshot, sent: Sent) -> Snapshot? {
-  (home, away) = (sent.home, sent.away)
-  if sent.kind is :adjustment { return adjusted_by_hand(given, home, sent.points) }
-  if sent.kind is :kick_off {
-    given.fixtures.remove(try given.fixtures.find(FixtureEntry { home, away, today: true }))
-    if given.live.any(game => [game.home, game.away].any(team => team == home or team == away)) {
-      return none
-    }
-
-    given.live.push(LiveEntry { home, away, score: (0, 0), minute: 0 })
-    return given
-  }
-
-  at = try given.live.find_where(game => game.home == home and game.away == away)
-  var game = given.live[at]
-  had: (Int, Int) = if sent.kind is :dismissal {
-    game.dismissed
-  } else {
-    (Int(game.score.0), Int(game.score.1))
-  }
-
-  rises = [sent.totals.0 - had.0, sent.totals.1 - had.1]
-  if sent.kind is not :clock and rises.any(rise => rise < 0) { return none }
-  if sent.kind is :goal | :dismissal and rises.sum() == 0 { return none }
-  if sent.kind is :dismissal and max(sent.totals.0, sent.totals.1) > 4 { return none }
-
-  if sent.kind is :clock and sent.added is some(added) {
-    lowers = game.added_minutes is some(announced) and added < announced
-    if not (lowers and sent.minute < game.minute) { game.added_minutes = added }
-  }
-
-  if sent.minute > game.minute { game.minute = sent.minute }
-  if sent.kind is :goal | :full_time { game.score = (u16(sent.totals.0), u16(sent.totals.1)) }
-  if sent.kind is :dismissal { game.dismissed = (sent.totals.0, sent.totals.1) }
-  given.live[at] = game
-  if sent.kind is :full_time {
-    given.results.push(ResultEntry { home, away, score: given.live.remove(at).score })
-  }
-
-  given
-}
-
-fn adjusted_by_hand(given: Snapshot, name: Str, total: i32) -> Snapshot? {
-  var adjusted = given
-  for edit team in adjusted.teams {
-    if team.name == name { team.points_adjustment = total }
-  }
-
-  keeps_labels = settled_labels(adjusted.to_league()).has_all(settled_labels(given.to_league()))
-  if adjusted != given and keeps_labels { adjusted } else { none }
-}
-
-// Whether an event that the model refuses also ends the run.
-fn needs_fresh_snapshot(given: Snapshot, sent: Sent) -> Bool {
-  if sent.kind is :adjustment {
-    return given.teams.any(team => team.name == sent.home and team.points_adjustment != sent.points)
-  }
-
-  if given.live.first_where(game => game.home == sent.home and game.away == sent.away)
-      is some(live) {
-    rises = [sent.totals.0 - live.score.0, sent.totals.1 - live.score.1]
-    return sent.kind is :full_time or (sent.kind is :goal and rises[0] * rises[1] < 0)
-  }
-
-  scores = given.results
-    .filter(game => game.home == sent.home and game.away == sent.away)
-    .map(game => (Int(game.score.0), Int(game.score.1)))
-  sent.kind is :full_time and not scores.is_empty() and not scores.has(sent.totals)
-}
-
 fn random_opening(edit rng: Rng) -> Snapshot {
   team_count = rng.between(2, 6)
   pairs = List.filled_by(rng.between(1, 8), _ => random_pair(team_count, edit rng))
@@ -197,28 +92,36 @@ fn random_opening(edit rng: Rng) -> Snapshot {
 fn random_events(opening: Snapshot, edit rng: Rng) -> List<Sent> {
   List.filled_by(96, _ => {
     game = opening.fixtures[rng.below(opening.fixtures.size)]
-    Sent {
-      kind: Kind.all[rng.below(Kind.all.size)],
-      home: game.home,
-      away: game.away,
-      minute: u8(rng.below(100)),
-      added: if rng.chance(0.5) { u8(rng.below(10)) } else { none },
-      totals: (rng.below(6), rng.below(6)),
-      points: i32(rng.between(-6, 4)),
-    }
+    random_event(Pairing { home: game.home, away: game.away }, edit rng)
   })
 }
 
+fn random_event(pairing: Pairing, edit rng: Rng) -> Sent {
+  minute = u8(rng.below(100))
+  added: u8? = if rng.chance(0.5) { u8(rng.below(10)) } else { none }
+  score = (u16(rng.below(6)), u16(rng.below(6)))
+  match rng.below(6) {
+    0 => :kick_off(pairing)
+    1 => :in_play(pairing, :clock(minute, added))
+    2 => :in_play(pairing, :goal(minute, score))
+    3 => :in_play(pairing, :dismissal(minute, (rng.below(6), rng.below(6))))
+    4 => :in_play(pairing, :full_time(score))
+    else => :adjustment(pairing.home, i32(rng.between(-6, 4)))
+  }
+}
+
 fn expect_subject(league: League, subject: Subject, sent: Sent) {
-  expect (subject is :team(_)) == (sent.kind is :adjustment)
-  match subject {
-    :team(id) => expect league.teams[id].name == sent.home
-    :match_at(at) => {
+  match sent {
+    :adjustment(team, _) => expect subject is :team(id) and league.teams[id].name == team
+    :kick_off(pairing) | :in_play(pairing, _) => {
+      :match_at(at) = subject else panic("the subject should be a match")
       game = league.matches[at]
-      expect league.teams[game.home].name == sent.home and league.teams[game.away].name == sent.away
-      expect if sent.kind is :full_time { game.state is :finished } else { game.state is :live(_) }
-      if sent.kind is :goal | :full_time {
-        expect (game.score.home, game.score.away) == sent.totals
+      expect league.teams[game.home].name == pairing.home
+      expect league.teams[game.away].name == pairing.away
+      has_ended = sent is :in_play(_, :full_time(_))
+      expect if has_ended { game.state is :finished } else { game.state is :live(_) }
+      if sent is :in_play(_, :goal(_, score) | :full_time(score)) {
+        expect game.score.home == score.0 and game.score.away == score.1
       }
     }
   }
@@ -226,34 +129,25 @@ fn expect_subject(league: League, subject: Subject, sent: Sent) {
 
 test "after any events, the league is that of a snapshot that was edited by hand" (seed: u32) {
   var rng = random.new(seed)
-  var model = random_opening(edit rng)
-  var day = MatchDay.new(model), ended = Set<(Text, Text)>()
-  for sent in random_events(model, edit rng) {
+  opening = random_opening(edit rng)
+  var day = MatchDay.new(opening), model = Model { snapshot: opening }
+  for sent in random_events(opening, edit rng) {
     // A new run has results and live matches that came from its snapshot.
     if rng.chance(0.05) {
-      day = MatchDay.new(model)
-      ended.clear()
+      day = MatchDay.new(model.snapshot)
+      model.ended.clear()
     }
 
-    starts = lacks_kick_off(model, sent, ended)
-    ready: Snapshot? = if starts {
-      edited_by_hand(model, Sent { ..sent, kind: :kick_off })
-    } else {
-      model
+    match model.follow(sent) {
+      :accepted => {
+        (_, subject) = day.follow(sent.line())
+        expect_subject(day.league, subject, sent)
+      }
+      :refused => expect day.follow(sent.line()) fails Invalid { .. }
+      :needs_fresh_snapshot => expect day.follow(sent.line()) fails Contradiction { .. }
     }
 
-    if ready is some(given) and edited_by_hand(given, sent) is some(edited) {
-      model = edited
-      if sent.kind is :full_time { ended.add((sent.home, sent.away)) }
-      (_, subject) = day.follow(sent.line())
-      expect_subject(day.league, subject, sent)
-    } else if not starts and needs_fresh_snapshot(model, sent) {
-      expect day.follow(sent.line()) fails Contradiction { .. }
-    } else {
-      expect day.follow(sent.line()) fails Invalid { .. }
-    }
-
-    expect day.snapshot == model and day.league == model.to_league()
+    expect day.snapshot == model.snapshot and day.league == model.snapshot.to_league()
   }
 }
 
@@ -270,30 +164,14 @@ test "a run's first event for a fixture does the same with or without a kick-off
   var rng = random.new(seed)
   var day = MatchDay.new(random_opening(edit rng))
   for sent in random_events(day.snapshot, edit rng) {
-    is_live = day.snapshot.live.any(game => game.home == sent.home and game.away == sent.away)
-    if not is_live and sent.kind is not :kick_off | :adjustment {
+    if sent is :in_play(pairing, _) and pairing.find_live(day.snapshot) is none {
       fresh = MatchDay.new(day.snapshot)
-      kick_off = Sent { ..sent, kind: :kick_off }
+      kick_off = Sent.kick_off(pairing)
       expect fresh.with_lines([sent.line()]) == fresh.with_lines([kick_off.line(), sent.line()])
     }
 
     day = day.with_lines([sent.line()]) else continue
   }
-}
-
-// Each team's chances of a place or a zone that are certain or eliminated.
-fn settled_labels(league: League) -> Set<Text> {
-  odds = Forecast.new(league, 1, 1).odds
-  targets = league.team_ids().map(at => Places.only(at + 1)) + league.zones.map(zone => zone.places)
-  var labels = Set<Text>()
-  for team in league.team_ids() {
-    for places in targets {
-      chance = odds.chance(team, places)
-      if chance is :certain | :eliminated { labels.add("{team} {places} {chance.text()}") }
-    }
-  }
-
-  labels
 }
 
 test "what's certain or eliminated stays so" (seed: u32) {
