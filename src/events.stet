@@ -4,6 +4,7 @@ import json { Json }
 import unicode { name_key }
 import ./league { Dismissed, Team, TeamId }
 import ./snapshot { Invalid, LiveEntry, ResultEntry, Snapshot }
+import ./succession
 
 pub type Event =
   | kick_off(Sides)
@@ -54,7 +55,7 @@ pub fn Event.live_sides(self) -> Sides? {
 
 // Checks only the event's own rules, and leaves those that need the league to `MatchDay.follow`.
 pub fn Event.apply_to(self, edit snapshot: Snapshot) -> Subject uses nothing {
-  claim if succeeds { (old snapshot).has_goals_kept_in(snapshot) }
+  claim if succeeds { succession.keeps_goals(old snapshot, snapshot) }
   claim if succeeds { @may_change(old snapshot, snapshot) }
   claim if succeeds { @keeps_added_time(old snapshot, snapshot) }
   claim if fails Invalid { .. } { @is_safe_to_skip(old snapshot) }
@@ -83,7 +84,7 @@ pub fn Event.apply_to(self, edit snapshot: Snapshot) -> Subject uses nothing {
 
 // An adjustment sets one team's total and nothing else, and no other event touches a team.
 pub spec fn Event.may_change(self, before: Snapshot, after: Snapshot) -> Bool {
-  :adjustment(adjustment) = self else return before.leads_to(after)
+  :adjustment(adjustment) = self else return succession.leads_to(before, after)
   identical(after, Snapshot { ..before, teams: after.teams }) and any id, team in before.teams {
     adjusted = Team { ..team, points_adjustment: adjustment.points_adjustment }
     name_key(team.name) == name_key(adjustment.team)

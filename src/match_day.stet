@@ -3,6 +3,7 @@ import ./bounds
 import ./events { Contradiction, Event, Sides, Subject }
 import ./league { League }
 import ./snapshot { Snapshot }
+import ./succession
 
 pub type MatchDay {
   pub readonly snapshot: Snapshot,
@@ -26,7 +27,7 @@ pub fn MatchDay.new(take snapshot: Snapshot) -> MatchDay uses nothing {
 pub fn MatchDay.follow(edit self, line: [u8]) -> (Event, Subject) uses nothing {
   claim if fails { identical(self, old self) }
   claim if succeeds { result.0.may_change(old @snapshot, @snapshot) }
-  claim (old @snapshot).has_goals_kept_in(@snapshot)
+  claim succession.keeps_goals(old @snapshot, @snapshot)
   claim if succeeds {
     result.0 is :adjustment(_) or (old @league).leads_to(@league)
   }
@@ -85,7 +86,7 @@ fn MatchDay.after(self, event: Event) -> (MatchDay, Subject) {
   if event is :adjustment(_) {
     check_labels_stay(@league, league)
   } else {
-    proof snapshot.reads_as_later(@snapshot, changed, @league, league)
+    proof succession.reads_as_later(@snapshot, changed, @league, league)
     proof bounds.only_narrow(@league, league)
   }
 

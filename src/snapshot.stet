@@ -43,43 +43,6 @@ pub data LiveEntry {
   dismissed: (Dismissed, Dismissed) = (0, 0),
 }
 
-// Whether each team has just as many matches as the snapshot says it should.
-spec fn Snapshot.is_filled_by(self, matches: [Match]) -> Bool {
-  every id, team in @teams {
-    found = matches.count(game => game.home == id or game.away == id)
-    if team.matches is some(own) { found == own } else { found == @matches_per_team }
-  }
-}
-
-// Whether the later snapshot is of the same league, with as many matches, and keeps every result.
-pub spec fn Snapshot.leads_to(self, later: Snapshot) -> Bool {
-  identical(later, Snapshot {
-    ..self,
-    results: later.results,
-    live: later.live,
-    fixtures: later.fixtures,
-  })
-    and later.match_count() == @match_count()
-    and later.results.size >= @results.size
-    and every at, entry in @results { later.results[at] == entry }
-}
-
-spec fn Snapshot.match_count(self) -> Int { @results.size + @live.size + @fixtures.size }
-
-// Whether each live match has at least its goals in the later snapshot, live or as a new result.
-pub spec fn Snapshot.has_goals_kept_in(self, later: Snapshot) -> Bool {
-  every game in @live {
-    (any now in later.live { game.can_become(now.home, now.away, now.score) })
-      or (any at, now in later.results {
-        at >= @results.size and game.can_become(now.home, now.away, now.score)
-      })
-  }
-}
-
-spec fn LiveEntry.can_become(self, home: Str, away: Str, score: (u16, u16)) -> Bool {
-  home == @home and away == @away and score.0 >= @score.0 and score.1 >= @score.1
-}
-
 pub fn decode<T: Json + Owned>(source: [u8]) -> T uses nothing {
   json.decode_strict<T>(source, accepts_non_finite: false) catch e {
     fail Invalid { path: e.path, reason: "{e.reason}" }
@@ -95,6 +58,14 @@ pub spec fn Snapshot.describes(self, league: League) -> Bool {
     and @is_read_as(roster, league.matches)
 }
 
+// Whether each team has just as many matches as the snapshot says it should.
+spec fn Snapshot.is_filled_by(self, matches: [Match]) -> Bool {
+  every id, team in @teams {
+    found = matches.count(game => game.home == id or game.away == id)
+    if team.matches is some(own) { found == own } else { found == @matches_per_team }
+  }
+}
+
 spec fn can_be_told_apart(names: [Text]) -> Bool {
   every at, name in names {
     key = unicode.name_key(name)
@@ -103,10 +74,6 @@ spec fn can_be_told_apart(names: [Text]) -> Bool {
 }
 
 pub fn Snapshot.to_league(self) -> League uses nothing {
-  claim if succeeds {
-    identical(result.teams, @teams) and @is_filled_by(result.matches)
-  }
-
   claim if succeeds { @describes(result) }
   claim if succeeds { can_be_told_apart(result.teams.map(team => team.name)) }
   claim if succeeds { can_be_told_apart(result.zones.map(zone => zone.name)) }
@@ -131,26 +98,6 @@ pub fn Snapshot.to_league(self) -> League uses nothing {
 
   check_rates(league)
   league
-}
-
-// A later snapshot is read as a later moment of the same season.
-pub proof fn reads_as_later(before: Snapshot, after: Snapshot, league: League, later: League) {
-  require before.leads_to(after), before.describes(league), after.describes(later)
-  claim league.leads_to(later)
-
-  prove every team in 0..league.teams.size {
-    later.matches_of(team) == league.matches_of(team)
-  } by {
-    // Both schedules were checked against the same number.
-    counts_each_match_once(league, team)
-    counts_each_match_once(later, team)
-  }
-}
-
-proof fn counts_each_match_once(league: League, team: Int) {
-  require every game in league.matches { game.home != game.away }
-  claim league.matches_of(team)
-    == league.matches.count(game => game.home == team or game.away == team)
 }
 
 type Roster { ids: Map<Text, TeamId> }
@@ -207,6 +154,8 @@ spec fn Snapshot.is_read_as(self, roster: Roster, matches: [Match]) -> Bool {
       }
   }
 }
+
+pub spec fn Snapshot.match_count(self) -> Int { @results.size + @live.size + @fixtures.size }
 
 fn read_matches(snapshot: Snapshot, roster: Roster) -> List<Match> {
   claim if succeeds { snapshot.is_read_as(roster, result) }
@@ -284,8 +233,13 @@ fn check_tiebreakers(tiebreakers: [Tiebreaker]) {
   }
 }
 
-fn read_zones(entries: [ZoneEntry], team_count: Size) -> List<Zone> {
+// Nothing looks a zone up by name, so the index is only built to refuse a blank or repeated name.
+fn check_zone_names(entries: [ZoneEntry]) {
   _ = index_names("zones", entries.map(entry => entry.name))
+}
+
+fn read_zones(entries: [ZoneEntry], team_count: Size) -> List<Zone> {
+  check_zone_names(entries)
   var zones = List<Zone>()
   for at, entry in entries {
     (first, last) = entry.places
