@@ -1,28 +1,19 @@
 // What can happen on a match day, and what it does to the provider's snapshot.
-import format { Flat }
-import json { Json }
 import unicode { name_key }
 import ./league { Dismissed, Team, TeamId }
 import ./snapshot { Invalid, LiveEntry, ResultEntry, Snapshot }
 import ./succession
 
-pub type Event =
-  | kick_off(Sides)
-  | clock(ClockReading)
-  | goal(Goal)
-  | dismissal(Dismissal)
-  | full_time(FullTime)
-  | adjustment(Adjustment)
-
-pub Event is Json { tag = :member("event") }
+pub type Event = kick_off(Sides) | in_play(Sides, Incident) | adjustment(Adjustment)
 
 pub data Sides { home: Text, away: Text }
 
-// `score` and `dismissed` are the match's totals.
-pub data ClockReading { sides: Flat<Sides>, minute: u8, added_minutes: u8? = none }
-pub data Goal { sides: Flat<Sides>, minute: u8, score: (u16, u16) }
-pub data Dismissal { sides: Flat<Sides>, minute: u8, dismissed: (Dismissed, Dismissed) }
-pub data FullTime { sides: Flat<Sides>, score: (u16, u16) }
+// What can happen once a match has kicked off. `score` and `dismissed` are the match's totals.
+pub type Incident =
+  | clock(minute: u8, added_minutes: u8?)
+  | goal(minute: u8, score: (u16, u16))
+  | dismissal(minute: u8, dismissed: (Dismissed, Dismissed))
+  | full_time(score: (u16, u16))
 
 // `points_adjustment` is the team's total for the season.
 pub data Adjustment { team: Text, points_adjustment: i32 }
@@ -35,24 +26,6 @@ pub data Contradiction { path: Text, reason: Text }
 
 pub fn Contradiction.message(self) -> Text { "{@path}: {@reason}, so it needs a fresh snapshot" }
 
-pub fn parse(line: [u8]) -> Event uses nothing {
-  snapshot.decode<Event>(line) catch e {
-    // The decoder sees one line at a time, so its own line number would be wrong.
-    fail Invalid { path: e.path, reason: e.reason.trim_prefix("line 1: ") }
-  }
-}
-
-// The sides whose match has to be live for this event.
-pub fn Event.live_sides(self) -> Sides? {
-  match self {
-    :clock(clock) => clock.sides.value
-    :goal(goal) => goal.sides.value
-    :dismissal(dismissal) => dismissal.sides.value
-    :full_time(full_time) => full_time.sides.value
-    :kick_off(_) | :adjustment(_) => none
-  }
-}
-
 // Checks only the event's own rules, and leaves those that need the league to `MatchDay.follow`.
 pub fn Event.apply_to(self, edit snapshot: Snapshot) -> Subject uses nothing {
   claim if succeeds { succession.keeps_goals(old snapshot, snapshot) }
@@ -62,22 +35,20 @@ pub fn Event.apply_to(self, edit snapshot: Snapshot) -> Subject uses nothing {
 
   match self {
     :kick_off(sides) => sides.start_match(edit snapshot)
-    :clock(clock) => clock.sides.value.change_live(edit snapshot, clock.minute, game => {
-      game.added_minutes = clock.added_time_for(game)
+    :in_play(sides, :clock(minute, added)) => sides.change_live(edit snapshot, minute, game => {
+      game.added_minutes = added_time_after(game, minute, added)
     })
-    :goal(goal) => goal.sides.value.change_live(edit snapshot, goal.minute, game => {
-      check_goal(game.score, goal.score)
-      game.score = goal.score
+    :in_play(sides, :goal(minute, score)) => sides.change_live(edit snapshot, minute, game => {
+      check_goal(game.score, score)
+      game.score = score
     })
-    :dismissal(dismissal) => dismissal.sides.value.change_live(
-      edit snapshot,
-      dismissal.minute,
-      game => {
-        check_rise("dismissed", game.dismissed, dismissal.dismissed)
-        game.dismissed = dismissal.dismissed
-      },
-    )
-    :full_time(full_time) => full_time.sides.value.finish_match(edit snapshot, full_time.score)
+    :in_play(sides, :dismissal(minute, dismissed)) => {
+      sides.change_live(edit snapshot, minute, game => {
+        check_rise("dismissed", game.dismissed, dismissed)
+        game.dismissed = dismissed
+      })
+    }
+    :in_play(sides, :full_time(score)) => sides.finish_match(edit snapshot, score)
     :adjustment(adjustment) => adjustment.set_total(edit snapshot)
   }
 }
@@ -97,8 +68,9 @@ pub spec fn Event.may_change(self, before: Snapshot, after: Snapshot) -> Bool {
 spec fn Event.keeps_added_time(self, before: Snapshot, after: Snapshot) -> Bool {
   every game in before.live {
     may_shorten = match self {
-      :clock(clock) => clock.sides.value.are(game.home, game.away) and clock.minute >= game.minute
-      :full_time(full_time) => full_time.sides.value.are(game.home, game.away)
+      :in_play(sides, :clock(minute, _)) =>
+        sides.are(game.home, game.away) and minute >= game.minute
+      :in_play(sides, :full_time(_)) => sides.are(game.home, game.away)
       else => false
     }
 
@@ -117,25 +89,23 @@ spec fn Event.keeps_added_time(self, before: Snapshot, after: Snapshot) -> Bool 
 // that has kicked off.
 spec fn Event.is_safe_to_skip(self, snapshot: Snapshot) -> Bool {
   match self {
-    :goal(goal) => {
-      live = snapshot.live.filter(game => goal.sides.value.are(game.home, game.away))
-      live.is_empty()
-        or live.any(game => game.score.0 >= goal.score.0 and game.score.1 >= goal.score.1)
+    :in_play(sides, :goal(_, score)) => {
+      live = snapshot.live.filter(game => sides.are(game.home, game.away))
+      live.is_empty() or live.any(game => game.score.0 >= score.0 and game.score.1 >= score.1)
     }
-    :full_time(full_time) => {
-      sides = full_time.sides.value
+    :in_play(sides, :full_time(score)) => {
       results = snapshot.results.filter(game => sides.are(game.home, game.away))
       not snapshot.live.any(game => sides.are(game.home, game.away))
-        and (results.is_empty() or results.any(game => game.score == full_time.score))
+        and (results.is_empty() or results.any(game => game.score == score))
     }
     else => true
   }
 }
 
 // A clock that's late may be from before more time was added.
-fn ClockReading.added_time_for(self, game: LiveEntry) -> u8? {
-  sent = @added_minutes else return game.added_minutes
-  if @minute < game.minute and game.added_minutes is some(given) { max(sent, given) } else { sent }
+fn added_time_after(game: LiveEntry, minute: u8, added: u8?) -> u8? {
+  sent = added else return game.added_minutes
+  if minute < game.minute and game.added_minutes is some(given) { max(sent, given) } else { sent }
 }
 
 fn Adjustment.set_total(self, edit snapshot: Snapshot) -> Subject {

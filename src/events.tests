@@ -1,3 +1,4 @@
+import ./event_lines { parse }
 import ./sample_lines { adjustment, line }
 
 const sample = """
@@ -114,22 +115,6 @@ test "a full time for a finished match has to agree with one of those sides' res
   expect parse(corrected).apply_to(edit state) fails Contradiction { .. }
 }
 
-test "an event has just its own fields, with values that a snapshot could have" {
-  expect refusal(`{"event": "goal"`) == "must be JSON, but ends too soon"
-  expect refusal(`{"home": "Ash", "away": "Birch"}`) == "event: is needed"
-  expect refusal(line("corner", "")).starts_with("event: must be kick_off")
-  expect refusal(line("goal", `"score": [3, 1]`)) == "minute: is needed"
-  expect refusal(line("clock", `"minute": 256`)) == "minute: must be 0 to 255"
-  expect refusal(line("full_time", `"score": [65536, 1]`)).starts_with("score[0]")
-  expect refusal(line("dismissal", `"minute": 70, "dismissed": [1, 5]`)).starts_with("dismissed[1]")
-  expect refusal(line("full_time", `"score": [2, 1], "minute": 95`)).starts_with("minute")
-}
-
-test "the reason for an extra field has no line number of its own" {
-  expect refusal(line("kick_off", `"minute": 0`, "Elm", "Fir"))
-    == "minute: the name at column 53 isn't allowed here"
-}
-
 test "an adjustment replaces its team's total, and changes nothing else" {
   total = each(-2, 0, 3, -2_147_483_648, 2_147_483_647)
   var expected = opening()
@@ -142,12 +127,4 @@ test "an adjustment needs one of the teams, and a total that it doesn't have" {
   expect refusal(adjustment("Oak", "-3")) == "team: Oak isn't one of the teams"
   expect refusal(adjustment("Birch", "-3")) == "points_adjustment: is already -3"
   expect refusal(adjustment("Ash", "0")) == "points_adjustment: is already 0"
-}
-
-test "an adjustment has just its three fields, and a total that a snapshot could have" {
-  expect refusal(`{"event": "adjustment", "team": "Birch"}`) == "points_adjustment: is needed"
-  expect refusal(`{"event": "adjustment", "points_adjustment": 1}`) == "team: is needed"
-  expect refusal(adjustment("Ash", `1, "home": "Ash"`)).starts_with("home: ")
-  total = each("-1.5", "null", `"1"`, "2147483648", "-2147483649")
-  expect refusal(adjustment("Birch", total)).starts_with("points_adjustment: ")
 }

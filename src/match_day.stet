@@ -1,5 +1,6 @@
 // A snapshot as the day's events have left it, and the league that a fresh run would read from it.
 import ./bounds
+import ./event_lines
 import ./events { Contradiction, Event, Sides, Subject }
 import ./league { League }
 import ./snapshot { Snapshot }
@@ -40,7 +41,7 @@ pub fn MatchDay.follow(edit self, line: [u8]) -> (Event, Subject) uses nothing {
 
   // An event that starts its match leaves just what a kick-off and then that event would.
   claim if succeeds {
-    if result.0.live_sides() is some(sides) and sides.find_live(old @snapshot) is none {
+    if result.0 is :in_play(sides, _) and sides.find_live(old @snapshot) is none {
       (old self).after(:kick_off(sides)) returns started
         and sides.find_live(started.0.snapshot) is not none
         and started.0.becomes(result.0, self)
@@ -49,7 +50,7 @@ pub fn MatchDay.follow(edit self, line: [u8]) -> (Event, Subject) uses nothing {
     }
   }
 
-  event = events.parse(line)
+  event = event_lines.parse(line)
   (next, subject) = match @lost_kick_off(event) {
     // The kick-off is checked by itself, or a full time could hide that a team was already playing.
     some(kick_off) => @after(kick_off).0.after(event)
@@ -66,7 +67,7 @@ spec fn MatchDay.becomes(self, event: Event, later: MatchDay) -> Bool {
 
 // The kick-off that should have come before this event, if there's one.
 fn MatchDay.lost_kick_off(self, event: Event) -> Event? {
-  sides = try event.live_sides()
+  :in_play(sides, _) = event else return none
   is_due = sides.find_live(@snapshot) is none and sides.find_fixture_today(@snapshot) is not none
 
   // Once these sides have finished a match, the event may be one of its lines, resent.

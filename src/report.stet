@@ -44,12 +44,12 @@ pub fn update(forecast: Forecast, event: Event, subject: Subject, moves: [Move])
 }
 
 table event_title(event: Event) -> Str {
-  :kick_off(_)   => "Kick-off"
-  :clock(_)      => "Clock"
-  :goal(_)       => "Goal"
-  :dismissal(_)  => "Dismissal"
-  :full_time(_)  => "Full time"
-  :adjustment(_) => "Adjustment"
+  :kick_off(_)                  => "Kick-off"
+  :in_play(_, :clock(_, _))     => "Clock"
+  :in_play(_, :goal(_, _))      => "Goal"
+  :in_play(_, :dismissal(_, _)) => "Dismissal"
+  :in_play(_, :full_time(_))    => "Full time"
+  :adjustment(_)                => "Adjustment"
 }
 
 fn subject_text(league: League, subject: Subject) -> Text {
