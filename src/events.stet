@@ -39,12 +39,12 @@ pub fn Event.apply_to(self, edit snapshot: Snapshot) -> Subject uses nothing {
       game.added_minutes = added_time_after(game, minute, added)
     })
     :in_play(sides, :goal(minute, score)) => sides.change_live(edit snapshot, minute, game => {
-      check_goal(game.score, score)
+      TotalsRule.goal.check(game.score, score)
       game.score = score
     })
     :in_play(sides, :dismissal(minute, dismissed)) => {
       sides.change_live(edit snapshot, minute, game => {
-        check_rise("dismissed", game.dismissed, dismissed)
+        TotalsRule.dismissal.check(game.dismissed, dismissed)
         game.dismissed = dismissed
       })
     }
@@ -102,6 +102,39 @@ spec fn Event.is_safe_to_skip(self, snapshot: Snapshot) -> Bool {
   }
 }
 
+type Verdict = accept | refuse | end_run
+
+// What becomes of an event whose totals don't simply rise. They're mixed if one rises and the other
+// falls. An old goal that's resent raises neither, so a mixed one shows that a goal that the run
+// has counted no longer stands.
+table TotalsRule | path: Str   | if_same: Verdict | if_lower: Verdict | if_mixed: Verdict {
+  goal           | "score"     | :refuse          | :refuse           | :end_run
+  dismissal      | "dismissed" | :refuse          | :refuse           | :refuse
+  full_time      | "score"     | :accept          | :end_run          | :end_run
+}
+
+fn TotalsRule.check(self, before: (Int, Int), after: (Int, Int)) {
+  rises = after.0 > before.0 or after.1 > before.1
+  falls = after.0 < before.0 or after.1 < before.1
+  verdict: Verdict = match (rises, falls) {
+    (true, false) => :accept
+    (false, false) => @if_same
+    (false, true) => @if_lower
+    (true, true) => @if_mixed
+  }
+
+  match verdict {
+    :accept => {}
+    :refuse => fail Invalid { path: @path, reason: reason_to_refuse(before, after) }
+    :end_run => fail Contradiction { path: @path, reason: reason_to_refuse(before, after) }
+  }
+}
+
+fn reason_to_refuse(before: (Int, Int), after: (Int, Int)) -> Text {
+  if after == before { return "is already {before.0}-{before.1}" }
+  "can't fall from {before.0}-{before.1} to {after.0}-{after.1}"
+}
+
 // A clock that's late may be from before more time was added.
 fn added_time_after(game: LiveEntry, minute: u8, added: u8?) -> u8? {
   sent = added else return game.added_minutes
@@ -146,10 +179,7 @@ fn Sides.finish_match(self, edit snapshot: Snapshot, score: (u16, u16)) -> Subje
     fail @not_live()
   }
 
-  if fall(snapshot.live[at].score, score) is some(reason) {
-    fail Contradiction { path: "score", reason }
-  }
-
+  TotalsRule.full_time.check(snapshot.live[at].score, score)
   game = snapshot.live.remove(at)
   snapshot.results.push(ResultEntry { home: game.home, away: game.away, score })
   :match_at(snapshot.results.size - 1)
@@ -178,25 +208,4 @@ fn Sides.not_live(self) -> Invalid { Invalid { path: "", reason: "{@home} v {@aw
 
 pub fn Sides.are(self, home: Str, away: Str) -> Bool {
   name_key(@home) == name_key(home) and name_key(@away) == name_key(away)
-}
-
-// It's none unless a side's total would fall, and then it's the reason to refuse that.
-fn fall(before: (Int, Int), after: (Int, Int)) -> Text? {
-  if after.0 >= before.0 and after.1 >= before.1 { return none }
-  "can't fall from {before.0}-{before.1} to {after.0}-{after.1}"
-}
-
-// An old goal that's resent raises neither total. So if one rises and the other falls, a goal that
-// the run has counted no longer stands.
-fn check_goal(before: (Int, Int), after: (Int, Int)) {
-  rises = after.0 > before.0 or after.1 > before.1
-  if rises and fall(before, after) is some(reason) { fail Contradiction { path: "score", reason } }
-  check_rise("score", before, after)
-}
-
-fn check_rise(path: Str, before: (Int, Int), after: (Int, Int)) {
-  if fall(before, after) is some(reason) { fail Invalid { path, reason } }
-  if after == before {
-    fail Invalid { path, reason: "is already {before.0}-{before.1}" }
-  }
 }
