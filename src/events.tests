@@ -94,12 +94,25 @@ test "no total may fall, and a goal or a dismissal has to raise one" {
     == "dismissed: can't fall from 1-1 to 3-0"
 }
 
-test "a kick-off needs a fixture today, and the other events a live match" {
+test "a kick-off needs a fixture today" {
   expect refusal(line("kick_off", "")) == "Ash v Birch isn't one of today's fixtures"
   expect refusal(line("kick_off", "", "Fir", "Elm")) == "Fir v Elm isn't one of today's fixtures"
+}
+
+test "an event in play needs a live match, which a lost kick-off gives a fixture today" {
   (home, away) = each(("Birch", "Ash"), ("Elm", "Fir"), ("Ash", "Deal"), ("Oak", "Birch"))
   (event, fields) = each(("clock", `"minute": 70`), ("full_time", `"score": [0, 0]`))
-  expect refusal(line(event, fields, home, away)) == "{home} v {away} isn't live"
+  sent = line(event, fields, home, away)
+  expect refusal(sent) == "{home} v {away} isn't live"
+
+  lost = parse(sent).lost_kick_off(opening(), ended: [])
+  if home == "Elm" {
+    kick_off = line("kick_off", "", home, away)
+    expect lost == parse(kick_off)
+    expect after([kick_off, sent]) succeeds
+  } else {
+    expect lost is none
+  }
 }
 
 test "a full time for a finished match has to agree with one of those sides' results" {

@@ -1,7 +1,8 @@
 // A snapshot as the day's events have left it, and the league that a fresh run would read from it.
+// This only puts the rules of events.stet in order, and keeps a line's changes if they all pass.
 import ./bounds
 import ./event_lines
-import ./events { Contradiction, Event, Sides, Subject }
+import ./events { Event, Subject }
 import ./league { League }
 import ./snapshot { Snapshot }
 import ./succession
@@ -51,7 +52,8 @@ pub fn MatchDay.follow(edit self, line: [u8]) -> (Event, Subject) uses nothing {
   }
 
   event = event_lines.parse(line)
-  (next, subject) = match @lost_kick_off(event) {
+  ended = @snapshot.results[@opening_result_count..]
+  (next, subject) = match event.lost_kick_off(@snapshot, ended) {
     // The kick-off is checked by itself, or a full time could hide that a team was already playing.
     some(kick_off) => @after(kick_off).0.after(event)
     none => @after(event)
@@ -65,19 +67,6 @@ spec fn MatchDay.becomes(self, event: Event, later: MatchDay) -> Bool {
   @after(event) returns next and identical(next.0, later)
 }
 
-// The kick-off that should have come before this event, if there's one.
-fn MatchDay.lost_kick_off(self, event: Event) -> Event? {
-  :in_play(sides, _) = event else return none
-  is_due = sides.find_live(@snapshot) is none and sides.find_fixture_today(@snapshot) is not none
-
-  // Once these sides have finished a match, the event may be one of its lines, resent.
-  if is_due and not @has_ended(sides) { :kick_off(sides) } else { none }
-}
-
-fn MatchDay.has_ended(self, sides: Sides) -> Bool {
-  @snapshot.results[@opening_result_count..].any(game => sides.are(game.home, game.away))
-}
-
 // The whole snapshot is read again, since the order of the matches decides which random numbers
 // each gets.
 fn MatchDay.after(self, event: Event) -> (MatchDay, Subject) {
@@ -85,26 +74,11 @@ fn MatchDay.after(self, event: Event) -> (MatchDay, Subject) {
   subject = event.apply_to(edit changed)
   league = changed.to_league()
   if event is :adjustment(_) {
-    check_labels_stay(@league, league)
+    events.check_labels_stay(@league, league)
   } else {
     proof succession.reads_as_later(@snapshot, changed, @league, league)
     proof bounds.only_narrow(@league, league)
   }
 
   (MatchDay { ..self, snapshot: changed, league }, subject)
-}
-
-// What's certain or eliminated has to stay so for the rest of the run. The bounds allow for any
-// result, but not for an adjustment.
-fn check_labels_stay(league: League, adjusted: League) {
-  claim succeeds == bounds.never_widen(league, adjusted)
-
-  regained = bounds.regained_place(bounds.possible_places(league), bounds.possible_places(adjusted))
-  if regained is some((team, place)) {
-    name = league.teams[team].name
-    fail Contradiction {
-      path: "points_adjustment",
-      reason: "would undo {name}'s elimination from place {place}",
-    }
-  }
 }

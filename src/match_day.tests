@@ -59,7 +59,7 @@ test "an adjustment is refused from the point at which it would undo a label" {
   before = copy day
 
   // B could now draw level, by winning.
-  expect day.follow(each(adjustment("A", "3"), adjustment("B", "1"))) fails Contradiction {
+  expect day.follow(each(adjustment("A", "3"), adjustment("B", "1"))) fails events.Contradiction {
     reason: "would undo A's elimination from place 2",
     ..,
   }
@@ -72,7 +72,7 @@ test "an adjustment can't undo another team's label, even for a place that's in 
   opening.zones = []
   opening.teams[2].points_adjustment = 10
   var day = MatchDay.new(opening)
-  expect day.follow(adjustment("C", "9")) fails Contradiction {
+  expect day.follow(adjustment("C", "9")) fails events.Contradiction {
     reason: "would undo A's elimination from place 1",
     ..,
   }
@@ -144,7 +144,7 @@ test "after any events, the league is that of a snapshot that was edited by hand
         expect_subject(day.league, subject, sent)
       }
       :refused => expect day.follow(sent.line()) fails Invalid { .. }
-      :needs_fresh_snapshot => expect day.follow(sent.line()) fails Contradiction { .. }
+      :needs_fresh_snapshot => expect day.follow(sent.line()) fails events.Contradiction { .. }
     }
 
     expect day.snapshot == model.snapshot and day.league == model.snapshot.to_league()
