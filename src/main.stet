@@ -100,7 +100,7 @@ fn follow(take input: io.Reader, take day: MatchDay, take listed: Listed, option
   while input.read_line() is some(line) {
     line_number += 1
     if line.trim().is_empty() { continue }
-    (event, subject) = day.follow(line) catch e {
+    applied = day.follow(line) catch e {
       exit_code = match e {
         Invalid(mistake) => report_error(1, "line {line_number}: {mistake.message()}")
         Contradiction(found) => return report_error(4, "line {line_number}: {found.message()}")
@@ -115,7 +115,7 @@ fn follow(take input: io.Reader, take day: MatchDay, take listed: Listed, option
       if options.json {
         feed.update(forecast, line_number, moves)
       } else {
-        report.update(forecast, event, subject, moves)
+        report.update(forecast, applied.event, applied.subject, moves)
       }
     )
   }

@@ -25,13 +25,16 @@ pub fn MatchDay.new(take snapshot: Snapshot) -> MatchDay uses nothing {
   MatchDay { snapshot, league, opening_result_count }
 }
 
-// Applies a line's event, and returns it with its subject.
-pub fn MatchDay.follow(edit self, line: [u8]) -> (Event, Subject) uses nothing {
+// An event that was accepted, and what it changed.
+pub data Applied { event: Event, subject: Subject }
+
+// Applies one line's event.
+pub fn MatchDay.follow(edit self, line: [u8]) -> Applied uses nothing {
   claim if fails { identical(self, old self) }
-  claim if succeeds { result.0.may_change(old @snapshot, @snapshot) }
+  claim if succeeds { result.event.may_change(old @snapshot, @snapshot) }
   claim succession.keeps_goals(old @snapshot, @snapshot)
   claim if succeeds {
-    result.0 is :adjustment(_) or (old @league).leads_to(@league)
+    result.event is :adjustment(_) or (old @league).leads_to(@league)
   }
 
   // So `odds.labels_stay` holds between any earlier moment of the day and this one.
@@ -42,34 +45,40 @@ pub fn MatchDay.follow(edit self, line: [u8]) -> (Event, Subject) uses nothing {
 
   // An event that starts its match leaves just what a kick-off and then that event would.
   claim if succeeds {
-    if result.0 is :in_play(sides, _) and sides.find_live(old @snapshot) is none {
+    if result.event is :in_play(sides, _) and sides.find_live(old @snapshot) is none {
       (old self).after(:kick_off(sides)) returns started
-        and sides.find_live(started.0.snapshot) is not none
-        and started.0.becomes(result.0, self)
+        and sides.find_live(started.day.snapshot) is not none
+        and started.day.becomes(result.event, self)
     } else {
-      (old self).becomes(result.0, self)
+      (old self).becomes(result.event, self)
     }
   }
 
   event = event_lines.parse(line)
   ended = @snapshot.results[@opening_result_count..]
-  (next, subject) = match event.lost_kick_off(@snapshot, ended) {
+  step = match event.lost_kick_off(@snapshot, ended) {
     // The kick-off is checked by itself, or a full time could hide that a team was already playing.
-    some(kick_off) => @after(kick_off).0.after(event)
+    some(kick_off) => {
+      started = @after(kick_off)
+      started.day.after(event)
+    }
     none => @after(event)
   }
 
-  self = next
-  (event, subject)
+  self = take step.day
+  Applied { event, subject: step.subject }
 }
 
 spec fn MatchDay.becomes(self, event: Event, later: MatchDay) -> Bool {
-  @after(event) returns next and identical(next.0, later)
+  @after(event) returns step and identical(step.day, later)
 }
+
+// The day as one event leaves it, and what that event changed.
+data Step { day: MatchDay, subject: Subject }
 
 // The whole snapshot is read again, since the order of the matches decides which random numbers
 // each gets.
-fn MatchDay.after(self, event: Event) -> (MatchDay, Subject) {
+fn MatchDay.after(self, event: Event) -> Step {
   var changed = copy @snapshot
   subject = event.apply_to(edit changed)
   league = changed.to_league()
@@ -80,5 +89,5 @@ fn MatchDay.after(self, event: Event) -> (MatchDay, Subject) {
     proof bounds.only_narrow(@league, league)
   }
 
-  (MatchDay { ..self, snapshot: changed, league }, subject)
+  Step { day: MatchDay { ..self, snapshot: changed, league }, subject }
 }

@@ -140,8 +140,8 @@ test "after any events, the league is that of a snapshot that was edited by hand
 
     match model.follow(sent) {
       :accepted => {
-        (_, subject) = day.follow(sent.line())
-        expect_subject(day.league, subject, sent)
+        applied = day.follow(sent.line())
+        expect_subject(day.league, applied.subject, sent)
       }
       :refused => expect day.follow(sent.line()) fails Invalid { .. }
       :needs_fresh_snapshot => expect day.follow(sent.line()) fails events.Contradiction { .. }
