@@ -8,8 +8,8 @@ import system
 import ./events { Contradiction }
 import ./feed
 import ./forecast { Forecast }
-import ./match_day { MatchDay }
-import ./moves { Listed }
+import ./match_day { Applied, MatchDay }
+import ./moves { Listed, Move }
 import ./report
 import ./snapshot { Invalid, Snapshot }
 import ./tally { TrialCount }
@@ -36,6 +36,14 @@ claim before print(_) { MatchDay.follow never failed Contradiction { .. } }
 claim before io.Reader.read_line { MatchDay.follow never failed Contradiction { .. } }
 claim never uses Stdout except [print, cli.read, cli.report]
 
+// The ways that a run can fail. `usage` covers a file that can't be read, and a wrong option.
+table Exit      | code: u8 {
+  refused       | 1
+  usage         | 2
+  lost_output   | 3
+  contradiction | 4
+}
+
 // Plays out the rest of a season many times, and prints each team's chance of each place.
 data Options {
   file: cli.FileOrDash?,        // the league as JSON, which is otherwise read from standard input
@@ -50,9 +58,14 @@ Options is cli.Cli { file as "SNAPSHOT", events as "--events FILE" }
 // It's none for standard input.
 fn Options.snapshot_path(self) -> Path? { (try @file).path() }
 
-fn is_stdin(file: cli.FileOrDash?) -> Bool {
-  named = file else return true
-  named.path() is none or named.text() is "/dev/stdin" | "/dev/fd/0"
+fn Options.reads_stdin_twice(self) -> Bool {
+  event_file = @events else return false
+  snapshot_is_stdin = if @file is some(file) { names_stdin(file) } else { true }
+  snapshot_is_stdin and names_stdin(event_file)
+}
+
+fn names_stdin(file: cli.FileOrDash) -> Bool {
+  file.path() is none or file.text() is "/dev/stdin" | "/dev/fd/0"
 }
 
 // `cli.read` keeps only an option's last value. Its `reject_repeats` would also refuse a second
@@ -79,31 +92,40 @@ fn print(output: Str) {
 }
 
 // Prints the message on standard error, with any control characters escaped, and returns the code.
-fn report_error(exit_code: u8, message: Str) -> u8 {
-  io.report(exit_code, "league-odds: {system.unquoted_line(message)}")
+fn report_error(exit: Exit, message: Str) -> u8 {
+  io.report(exit.code, "league-odds: {system.unquoted_line(message)}")
 }
 
-fn print_opening(day: MatchDay, options: Options) -> Listed {
-  forecast = Forecast.new(day.league, options.trials, options.seed)
-  print(match options.events {
-    _ if not options.json => report.text(forecast)
-    none => feed.text(forecast)
-    some(_) => feed.update(forecast, line: 0, moves: [])
-  })
+// What one line of events did.
+data FollowedLine { number: Int, applied: Applied, moves: List<Move> }
 
-  Listed.new(forecast.odds)
+// If no line has been followed, these are the opening odds.
+fn lay_out(forecast: Forecast, followed: FollowedLine?, options: Options) -> Text {
+  match followed {
+    some(line) if options.json => feed.update(forecast, line.number, line.moves)
+    some(line) => report.update(forecast, line.applied.event, line.applied.subject, line.moves)
+    none if options.json and options.events is not none => feed.update(forecast, line: 0, moves: [])
+    none if options.json => feed.text(forecast)
+    none => report.text(forecast)
+  }
 }
 
 // Prints an update for each event, and returns the exit code.
-fn follow(take input: io.Reader, take day: MatchDay, take listed: Listed, options: Options) -> u8 {
+fn print_updates(
+  take input: io.Reader,
+  take day: MatchDay,
+  take listed: Listed,
+  options: Options,
+) -> u8 {
   var line_number = 0, exit_code: u8 = 0
   while input.read_line() is some(line) {
     line_number += 1
     if line.trim().is_empty() { continue }
     applied = day.follow(line) catch e {
       exit_code = match e {
-        Invalid(mistake) => report_error(1, "line {line_number}: {mistake.message()}")
-        Contradiction(found) => return report_error(4, "line {line_number}: {found.message()}")
+        Invalid(mistake) => report_error(:refused, "line {line_number}: {mistake.message()}")
+        Contradiction(found) =>
+          return report_error(:contradiction, "line {line_number}: {found.message()}")
       }
 
       continue
@@ -111,13 +133,7 @@ fn follow(take input: io.Reader, take day: MatchDay, take listed: Listed, option
 
     forecast = Forecast.new(day.league, options.trials, options.seed)
     moves = listed.move_to(forecast.odds)
-    print(
-      if options.json {
-        feed.update(forecast, line_number, moves)
-      } else {
-        report.update(forecast, applied.event, applied.subject, moves)
-      }
-    )
+    print(lay_out(forecast, FollowedLine { number: line_number, applied, moves }, options))
   }
 
   exit_code
@@ -127,23 +143,31 @@ fn run(options: Options) -> u8 {
   event_input = options.events.map(file => open_events(file))
   source = io.reader_or_stdin(options.snapshot_path()).read_all()
   day = MatchDay.new(snapshot.decode<Snapshot>(source))
-  listed = print_opening(day, options)
+  opening = Forecast.new(day.league, options.trials, options.seed)
+  print(lay_out(opening, none, options))
+
   input = take event_input else return 0
-  follow(input, day, listed, options)
+  listed = Listed.new(opening.odds)
+  _ = take opening  // A forecast is large, so it isn't kept for the whole day.
+  print_updates(input, day, listed, options)
 }
 
 fn main() -> u8 {
   options = cli.read<Options>("league-odds") catch e { return cli.report(e) }
-  if repeats_events() { return report_error(2, "--events can only be given once") }
-  if options.events is not none and is_stdin(options.events) and is_stdin(options.file) {
-    return report_error(2, "the snapshot and the events can't both be standard input")
+  if repeats_events() {
+    return report_error(:usage, "--events can only be given once")
+  }
+
+  if options.reads_stdin_twice() {
+    return report_error(:usage, "the snapshot and the events can't both be standard input")
   }
 
   run(options) catch e {
     match e {
-      Invalid(mistake) => report_error(1, mistake.message())
-      io.Error(cause) => report_error(2, "{cause}")
-      LostOutput(lost) => report_error(3, "the output is incomplete: {lost.cause.text()}")
+      Invalid(mistake) => report_error(:refused, mistake.message())
+      io.Error(cause) => report_error(:usage, "{cause}")
+      LostOutput(lost) =>
+        report_error(:lost_output, "the output is incomplete: {lost.cause.text()}")
     }
   }
 }
