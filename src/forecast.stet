@@ -1,5 +1,5 @@
 // The odds as they stand, and as they would be after each result that's still open today.
-part wording
+part lemmas/fair_words
 
 import ./bounds
 import ./chance { Chance, Estimate }

@@ -1,22 +1,6 @@
 // Proves that a team's possible places only narrow as the season goes on. Nothing here runs.
 part of bounds
 
-// Whether no team can reach a place in the later league that it couldn't in the earlier one.
-pub spec fn never_widen(league: League, later: League) -> Bool {
-  later.teams.size == league.teams.size and every team in 0..league.teams.size {
-    surely_above(league, team) <= surely_above(later, team)
-      and surely_below(league, team) <= surely_below(later, team)
-  }
-}
-
-spec fn surely_above(league: League, team: Int) -> Int {
-  range_list(0, league.teams.size).count(other => stays_above(league, other, team))
-}
-
-spec fn surely_below(league: League, team: Int) -> Int {
-  range_list(0, league.teams.size).count(other => stays_above(league, team, other))
-}
-
 pub proof fn only_narrow(league: League, later: League) {
   require league.leads_to(later)
   claim never_widen(league, later)
