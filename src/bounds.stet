@@ -13,9 +13,7 @@ pub fn possible_places(league: League) -> List<Places> {
   bounds = reaches.map(own => places_within(reaches, own))
   prove every results: [Result] {
     every order: [TeamId] {
-      if standings.is_possible_table(league, results, order) {
-        every at, team in order { bounds[team].first <= at + 1 <= bounds[team].last }
-      }
+      if standings.is_possible_table(league, results, order) { is_within(order, bounds) }
     }
   } by {
     finishes_within(league, results, order, reaches)
@@ -95,13 +93,18 @@ fn places_within(reaches: [Reach], own: Reach) -> Places {
 
 // The rest of this file defines the terms that claims use. None of it runs.
 
+// Whether each team finishes within its bounds.
+spec fn is_within(order: [TeamId], bounds: [Places]) -> Bool {
+  every at, team in order {
+    team < bounds.size and bounds[team].first <= at + 1 <= bounds[team].last
+  }
+}
+
 // However the season ends, and however its ties are broken, each team finishes within its bounds.
 pub spec fn always_hold(league: League, bounds: [Places]) -> Bool {
   bounds.size == league.teams.size and every results: [Result] {
     every order: [TeamId] {
-      if standings.is_possible_table(league, results, order) {
-        every at, team in order { bounds[team].first <= at + 1 <= bounds[team].last }
-      }
+      if standings.is_possible_table(league, results, order) { is_within(order, bounds) }
     }
   }
 }
@@ -112,7 +115,7 @@ pub spec fn hold_after(league: League, match_at: Int, outcome: Outcome, bounds: 
     every order: [TeamId] {
       if standings.is_possible_table(league, results, order)
           and standings.has_outcome(results, match_at, outcome) {
-        every at, team in order { bounds[team].first <= at + 1 <= bounds[team].last }
+        is_within(order, bounds)
       }
     }
   }
@@ -120,10 +123,9 @@ pub spec fn hold_after(league: League, match_at: Int, outcome: Outcome, bounds: 
 
 // Whether the bounds are just what comparing two teams at a time gives.
 pub spec fn are_pairwise(league: League, bounds: [Places]) -> Bool {
-  ids = range_list(0, league.teams.size)
-  bounds.size == ids.size and every team, own in bounds {
-    own.first == 1 + ids.count(other => stays_above(league, other, team))
-      and own.last == ids.size - ids.count(other => stays_above(league, team, other))
+  bounds.size == league.teams.size and every team, own in bounds {
+    own.first == 1 + surely_above(league, team)
+      and own.last == league.teams.size - surely_below(league, team)
       and own.first <= own.last
   }
 }

@@ -25,7 +25,7 @@ pub proof fn one_score_stands_for_all(
     every order: [TeamId] {
       if standings.is_possible_table(league, results, order)
           and standings.has_outcome(results, match_at, game.score.outcome()) {
-        every at, team in order { bounds[team].first <= at + 1 <= bounds[team].last }
+        is_within(order, bounds)
       }
     }
   } by {
