@@ -37,8 +37,10 @@ pub proof fn reads_as_later(before: Snapshot, after: Snapshot, league: League, l
   prove every team in 0..league.teams.size {
     later.matches_of(team) == league.matches_of(team)
   } by {
-    // Both schedules were checked against the same number.
+    // The earlier schedule was checked against the team's number of matches.
     counts_each_match_once(league, team)
+
+    // The later one was checked against the same number.
     counts_each_match_once(later, team)
   }
 }
